@@ -1,0 +1,24 @@
+# Notes
+
+## Open questions
+SPEC.md is a short brief. These are the readings that the program follows.
+
+- **How finely are tracks interleaved?** Sample by sample, so the file is in strict time order.
+  Chunks of half a second would give a smaller index, but a player would wait longer.
+- **Is it an offset or a whole table that's widened?** An offset. A track's table has its narrow
+  offsets and then its wide ones, so none is wide just because a later one has to be.
+- **When does playback start?** When the whole index has arrived, with every sample that's due at
+  the recording's earliest time. A track that begins later doesn't hold it up.
+
+## Rules that must always hold
+1. Every sample keeps its bytes, its track and its time. None is lost or added.
+2. The index comes first, and no sample is stored after one that plays later.
+3. An offset is wide only when a narrow one can't reach, counting the index's own size.
+4. Running the command on its own output changes nothing.
+5. A damaged recording is refused with a reason, and a run that fails leaves my files as they were.
+6. A recording of any size is copied in small pieces, and its samples are never all in memory.
+7. The number of bytes that's reported is enough to start playing, and no more than that.
+
+## Other rules
+- Samples that play at the same time are stored in the order of their tracks.
+- Neighboring samples of one track share a chunk, and neighboring runs of one value are joined.
