@@ -1,0 +1,82 @@
+// A run-length table: a series of numbers, stored as runs of equal ones.
+
+// The most values that a table can stand for. FORMAT.md sets this limit.
+pub const max_size = (1 << 32) - 1
+
+pub type Count = u32 where it >= 1
+pub data Run { count: Count, value: u32 }
+
+pub type Runs {
+  pub readonly runs: List<Run> = [],
+  pub readonly size: u32 = 0,   // How many values there are.
+  pub readonly total: u64 = 0,  // Their sum.
+}
+  claim @size == expand(@runs).size and @total == expand(@runs).sum()
+  claim @total <= @size * max_size and @runs.size <= @size
+  // No run could be joined to the one before it, so a series has only one table.
+  claim every i in 1..@runs.size { @runs[i - 1].value != @runs[i].value }
+
+// The series that the runs stand for.
+pub spec fn expand(runs: [Run]) -> [u32] {
+  last = runs.last() else return []
+  expand(runs[..runs.size - 1]) + repeated(last.value, last.count)
+}
+
+pub spec fn repeated(value: u32, count: Int) -> [u32] {
+  claim result.size == max(count, 0) and result.sum() == result.size * value
+  claim every item in result { item == value }
+
+  if count <= 0 { [] } else { repeated(value, count - 1) + [value] }
+}
+
+pub fn Runs.new() -> Runs { Runs {} }
+
+pub fn Runs.has_room_for(self, count: Count) -> Bool { count <= max_size - @size }
+
+// Adds a value to the end of the series, `count` times.
+pub fn Runs.push(edit self, value: u32, count: Count = 1) {
+  require @has_room_for(count)
+  claim expand(@runs) == expand(old @runs) + repeated(value, count)
+
+  if edit @runs.last() is some(last) and last.value == value {
+    last.count += count
+  } else {
+    @runs.push(Run { count, value })
+  }
+
+  @size += count
+  @total += u64(count) * value
+}
+
+// Reads a table's values in order, without expanding it.
+pub type Reader {
+  rest: [Run],
+  used: u32 = 0,  // How many values of the first run have been read.
+}
+
+pub fn Runs.reader(self) -> Reader { Reader { rest: @runs } }
+
+pub fn Reader.is_at_end(self) -> Bool { @rest.is_empty() }
+
+// Returns the next value. There has to be one.
+pub fn Reader.next(edit self) -> u32 {
+  run = @rest.first() else panic("read past the end of a table")
+  @used += 1
+  if @used == run.count { self = Reader { rest: @rest[1..] } }
+  run.value
+}
+
+// Returns the sum of the next `count` values, a run at a time. There have to be that many.
+pub fn Reader.sum_next(edit self, count: u32) -> u64 {
+  var sum = u64(0), left = count
+  while left > 0 {
+    run = @rest.first() else panic("read past the end of a table")
+    taken = min(left, run.count - @used)
+    sum += u64(taken) * run.value
+    left -= taken
+    @used += taken
+    if @used == run.count { self = Reader { rest: @rest[1..] } }
+  }
+
+  sum
+}
