@@ -1,0 +1,61 @@
+// A slow and obvious writer of the container, for other tests to compare with. It follows
+// FORMAT.md, and calls none of the program's code.
+
+pub data Sample { duration: Int, bytes: List<u8> }
+
+pub data Track {
+  kind: u8 = 0,
+  ticks_per_second: Int = 1,
+  first_tick: Int = 0,
+  samples: List<Sample>,
+}
+
+pub data Chunk { sample_count: Int, offset: Int, is_wide: Bool = false }
+
+// Makes a track with a sample for each word, all of the same duration.
+pub fn track_of(words: Str, duration: Int = 1) -> Track {
+  Track { samples: words.words().map(word => Sample { duration, bytes: copy word.bytes }) }
+}
+
+pub fn box(tag: Str, body: [u8]) -> List<u8> { concat([tag, u64(body.size).be_bytes(), body]) }
+
+pub fn file_of(boxes: [List<u8>]) -> List<u8> {
+  concat(["REEL", u32(1).be_bytes(), boxes.flat_map(bytes => bytes)])
+}
+
+// `chunks` has a list for each track.
+pub fn index_box(tracks: [Track], chunks: [List<Chunk>]) -> List<u8> {
+  var body: List<u8> = [u8(tracks.size)]
+  for number, track in tracks {
+    body.push(track.kind)
+    body.put_be32(u32(track.ticks_per_second))
+    body.put_be32(u32(track.first_tick))
+    body.extend(runs_of(track.samples.map(sample => sample.duration)))
+    body.extend(runs_of(track.samples.map(sample => sample.bytes.size)))
+    body.extend(runs_of(chunks[number].map(chunk => chunk.sample_count)))
+
+    narrow = chunks[number].filter(chunk => not chunk.is_wide)
+    body.put_be32(u32(narrow.size))
+    for chunk in narrow { body.put_be32(u32(chunk.offset)) }
+
+    wide = chunks[number].filter(chunk => chunk.is_wide)
+    body.put_be32(u32(wide.size))
+    for chunk in wide { body.put_be64(u64(chunk.offset)) }
+  }
+
+  box("indx", body)
+}
+
+fn runs_of(values: [Int]) -> List<u8> {
+  runs = values.chunks_by(value => value)
+  var bytes = copy u32(runs.size).be_bytes()[..]
+  for run in runs {
+    bytes.put_be32(u32(run.size))
+    bytes.put_be32(u32(run[0]))
+  }
+
+  bytes
+}
+
+// Reads from a file that's in memory.
+pub fn read_at(file: [u8], at: Size, edit into: [u8]) { into.copy_from(file[at..at + into.size]) }

@@ -1,0 +1,94 @@
+// Opens a recording: finds its boxes, reads its index, and checks where that says the chunks are.
+// No sample is read here.
+import ./damage { Damage }
+import ./index { Entry, Index }
+
+pub const signature: [u8] = ['R', 'E', 'E', 'L', 0, 0, 0, 1]
+pub const index_tag = "indx"
+pub const data_tag = "data"
+pub const box_header_size = 12
+
+// The bytes of a file from `start` up to, but not including, `end`.
+pub data Span { start: Size, end: Size } where start <= end
+
+pub fn Span.size(self) -> Size { @end - @start }
+
+// Only `open` makes one, so its chunks are inside the data box, and none of them overlap.
+pub type Recording {
+  pub readonly entries: Index,
+  pub readonly chunks: List<List<Span>>,  // Each track's chunks, in the order that they play.
+  pub readonly index_body: Span,
+  pub readonly data_body: Span,
+}
+
+// `read_at` fills a buffer from an offset in the file. It's never asked for bytes past `file_size`.
+pub fn open<E>(file_size: Size, read_at: fn(Size, edit [u8]) fails E) -> Recording {
+  (index_body, data_body) = find_boxes(file_size, read_at)
+  var body = List.filled(index_body.size(), u8(0))
+  read_at(index_body.start, edit body)
+  entries = index.decode(body)
+
+  chunks = entries.map(entry => locate_chunks(entry, data_body))
+  if any_overlap(chunks) { fail Damage.chunks_overlap }
+  Recording { entries, chunks, index_body, data_body }
+}
+
+// Returns where the bodies of the index box and the data box are.
+fn find_boxes<E>(file_size: Size, read_at: fn(Size, edit [u8]) fails E) -> (Span, Span) {
+  var found = List.filled(min(signature.size, file_size), u8(0))
+  read_at(0, edit found)
+  if found != signature { fail Damage.no_signature }
+
+  var index_body: Span? = none, data_body: Span? = none
+  var at: Size = signature.size
+  while at < file_size {
+    if file_size - at < box_header_size { fail Damage.box_cut_short }
+    var header = [u8(0); box_header_size]
+    read_at(at, edit header)
+
+    tag = header[..4]
+    if tag != index_tag.bytes and tag != data_tag.bytes { fail Damage.unknown_box }
+    edit body = if tag == index_tag.bytes { index_body } else { data_body }
+    if body is not none { fail Damage.repeated_box }
+
+    start = at + box_header_size
+    size = header.load_be64(4)
+    if size > u64(file_size - start) { fail Damage.box_cut_short }
+    at = start + Int(size)
+    body = Span { start, end: at }
+  }
+
+  (index_body else fail Damage.no_index, data_body else fail Damage.no_data)
+}
+
+fn locate_chunks(entry: Entry, data_body: Span) -> List<Span> {
+  require entry.is_consistent()
+  claim if succeeds {
+    every chunk in result {
+      data_body.start <= chunk.start and chunk.end <= data_body.end
+    }
+  }
+
+  var chunks = List<Span>()
+  var sample_counts = entry.chunks.sample_counts.reader(), sizes = entry.track.sizes.reader()
+  for chunk in 0..entry.chunks.offset_count() {
+    start = i128(entry.chunks.offset(chunk))
+    end = start + sizes.sum_next(sample_counts.next())
+    if start < data_body.start or end > data_body.end { fail Damage.chunk_outside_data }
+    chunks.push(Span { start: Int(start), end: Int(end) })
+  }
+
+  chunks
+}
+
+// Shared bytes would let a small file stand for an output of almost any size.
+fn any_overlap(chunks: [List<Span>]) -> Bool {
+  var by_start = List<Span>()
+  for of_track in chunks { by_start.extend(of_track) }
+  by_start.sort_by_int(chunk => chunk.start)
+  for i in 1..by_start.size {
+    if by_start[i].start < by_start[i - 1].end { return true }
+  }
+
+  false
+}

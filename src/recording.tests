@@ -1,0 +1,80 @@
+import ./plain { Chunk, box, file_of, index_box, track_of }
+
+fn open_bytes(file: [u8]) -> Recording {
+  open(file.size, (at, edit into) => plain.read_at(file, at, edit into))
+}
+
+// Ten bytes of data, at offsets 20 to 30 if this box comes first.
+fn data_box() -> List<u8> { box("data", "0123456789") }
+
+// An index with chunks of 3 and 1 bytes in one track, and a chunk of 2 bytes in another.
+fn index_with(first: Int, second: Int, other: Int) -> List<u8> {
+  index_box(
+    [track_of("a bb c"), track_of("dd")],
+    [
+      [Chunk { sample_count: 2, offset: first }, Chunk { sample_count: 1, offset: second }],
+      [Chunk { sample_count: 1, offset: other, is_wide: true }],
+    ],
+  )
+}
+
+fn open_with(first: Int, second: Int, other: Int) -> Recording {
+  open_bytes(file_of([data_box(), index_with(first, second, other)]))
+}
+
+test "chunks may be in any order, with gaps between them" {
+  opened = open_with(27, 20, 21)
+  expect opened.data_body == Span { start: 20, end: 30 } and opened.index_body.start == 42
+  expect opened.chunks[0] == [Span { start: 27, end: 30 }, Span { start: 20, end: 21 }]
+  expect opened.chunks[1] == [Span { start: 21, end: 23 }]
+}
+
+test "the index may come first" {
+  opened = open_bytes(file_of([box("indx", [0]), data_box()]))
+  expect opened.index_body == Span { start: 20, end: 21 }
+  expect opened.data_body == Span { start: 33, end: 43 }
+}
+
+test "a chunk outside the data box is refused" {
+  expect open_with(19, 24, 25) fails Damage.chunk_outside_data
+  expect open_with(28, 20, 21) fails Damage.chunk_outside_data
+  expect open_with(20, 23, Int.max_value()) fails Damage.chunk_outside_data
+}
+
+test "chunks that share a byte are refused" {
+  expect open_with(20, 22, 25) fails Damage.chunks_overlap
+  expect open_with(21, 27, 20) fails Damage.chunks_overlap
+  expect open_with(20, 25, 25) fails Damage.chunks_overlap
+}
+
+test "a file needs its signature, and one box of each kind" {
+  empty_index = box("indx", [0])
+  expect open_bytes("RIFF and so on") fails Damage.no_signature
+  expect open_bytes(file_of([data_box()])) fails Damage.no_index
+  expect open_bytes(file_of([empty_index])) fails Damage.no_data
+  expect open_bytes(file_of([data_box(), empty_index, data_box()])) fails Damage.repeated_box
+  expect open_bytes(file_of([data_box(), empty_index, box("note", [])])) fails Damage.unknown_box
+}
+
+test "a box can't be larger than the file" {
+  header = concat(["indx", u64.max_value().be_bytes()])
+  expect open_bytes(file_of([data_box(), header])) fails Damage.box_cut_short
+}
+
+test "a file that's cut short anywhere is refused" {
+  file = file_of([data_box(), index_with(20, 23, 24)])
+  for size in 0..file.size {
+    expected: Damage = match size {
+      0..=7 => :no_signature
+      8 | 30 => :no_index
+      else => :box_cut_short
+    }
+
+    _ = open_bytes(file[..size]) catch damage {
+      expect damage == expected
+      continue
+    }
+
+    panic("{size} bytes were accepted")
+  }
+}
