@@ -3,6 +3,7 @@ import cursor { Cursor }
 import ./damage { Damage }
 import ./runs { Count, Runs }
 
+pub const max_tracks = 255
 pub const narrow_offset_size = 4
 pub const wide_offset_size = 8
 
@@ -27,7 +28,7 @@ pub data ChunkTable {
 }
 
 pub data Entry { track: Track, chunks: ChunkTable }
-pub type Index = List<Entry> where it.size <= 255
+pub type Index = List<Entry> where it.size <= max_tracks
 
 pub fn ChunkTable.offset_count(self) -> Size { @narrow_offsets.size + @wide_offsets.size }
 
