@@ -6,6 +6,8 @@ import ./runs { Count, Runs }
 pub const max_tracks = 255
 pub const narrow_offset_size = 4
 pub const wide_offset_size = 8
+const run_size = 8
+const entry_fields_size = 29  // A kind, a tick rate, a first tick, and the lengths of five lists.
 
 // A kind is stored as its position in this list.
 pub type Kind = sound | picture | chapters
@@ -94,16 +96,34 @@ fn read_runs(edit fields: Cursor) -> Runs {
   table
 }
 
+// How many bytes `encode` gives. Offsets can't be chosen until this is known.
+pub fn encoded_size(entries: [Entry]) -> Size { 1 + entries.sum(entry => entry.encoded_size()) }
+
+fn Entry.encoded_size(self) -> Size {
+  run_count = @track.durations.runs.size + @track.sizes.runs.size + @chunks.sample_counts.runs.size
+  entry_fields_size
+    + run_size * run_count
+    + narrow_offset_size * @chunks.narrow_offsets.size
+    + wide_offset_size * @chunks.wide_offsets.size
+}
+
 pub fn encode(entries: Index) -> List<u8> {
   require every entry in entries { entry.is_consistent() }
+  claim if encoded_size(entries) returns size { result.size == size }
 
   var body: List<u8> = [u8(entries.size)]
-  for entry in entries { put_entry(edit body, entry) }
+  for at, entry in entries {
+    invariant body.size == 1 + entries[..at].sum(done => done.encoded_size())
+
+    put_entry(edit body, entry)
+  }
+
   body
 }
 
 fn put_entry(edit body: List<u8>, entry: Entry) {
   require entry.is_consistent()
+  claim body.size == old body.size + entry.encoded_size()
 
   body.push(u8(Int(entry.track.kind)))
   body.put_be32(entry.track.ticks_per_second)
@@ -111,16 +131,30 @@ fn put_entry(edit body: List<u8>, entry: Entry) {
   put_runs(edit body, entry.track.durations)
   put_runs(edit body, entry.track.sizes)
   put_runs(edit body, entry.chunks.sample_counts)
-  body.put_be32(u32(entry.chunks.narrow_offsets.size))
-  for offset in entry.chunks.narrow_offsets { body.put_be32(offset) }
-  body.put_be32(u32(entry.chunks.wide_offsets.size))
-  for offset in entry.chunks.wide_offsets { body.put_be64(offset) }
+  put_narrow_offsets(edit body, entry.chunks.narrow_offsets)
+  put_wide_offsets(edit body, entry.chunks.wide_offsets)
 }
 
 fn put_runs(edit body: List<u8>, table: Runs) {
+  claim body.size == old body.size + 4 + run_size * table.runs.size
+
   body.put_be32(u32(table.runs.size))
   for run in table.runs {
     body.put_be32(run.count)
     body.put_be32(run.value)
   }
+}
+
+fn put_narrow_offsets(edit body: List<u8>, offsets: [u32]) {
+  claim body.size == old body.size + 4 + narrow_offset_size * offsets.size
+
+  body.put_be32(u32(offsets.size))
+  for offset in offsets { body.put_be32(offset) }
+}
+
+fn put_wide_offsets(edit body: List<u8>, offsets: [u64]) {
+  claim body.size == old body.size + 4 + wide_offset_size * offsets.size
+
+  body.put_be32(u32(offsets.size))
+  for offset in offsets { body.put_be64(offset) }
 }

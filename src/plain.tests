@@ -1,5 +1,5 @@
-// A slow and obvious writer of the container, for other tests to compare with. It follows
-// FORMAT.md, and calls none of the program's code.
+// A slow and obvious version of the program, for other tests to compare with. It follows SPEC.md
+// and FORMAT.md, and calls none of the program's code.
 
 pub data Sample { duration: Int, bytes: List<u8> }
 
@@ -55,6 +55,43 @@ fn runs_of(values: [Int]) -> List<u8> {
   }
 
   bytes
+}
+
+// A sample's place in its recording, and when it plays.
+pub data Timed { track: Int, number: Int, seconds: F64 }
+
+// Lists the samples by time, and then by track. With the small numbers that these tests use, a
+// float is exact enough: equal fractions round alike, and unequal ones stay apart.
+pub fn in_time_order(tracks: [Track]) -> List<Timed> {
+  var all = List<Timed>()
+  for track_number, track in tracks {
+    for number in 0..track.samples.size {
+      ticks = track.first_tick + track.samples[..number].sum(sample => sample.duration)
+      seconds = F64(ticks) / F64(track.ticks_per_second)
+      all.push(Timed { track: track_number, number, seconds })
+    }
+  }
+
+  all.sorted_by(timed => (timed.seconds, timed.track, timed.number))
+}
+
+// Returns the file that the program should write. It begins with every offset narrow, and lays the
+// file out again and again, until the offsets in the index are where the chunks really are.
+pub fn rearranged(tracks: [Track], reach: Int = 0xffff_ffff) -> List<u8> {
+  var data_start = 0
+  loop {
+    var chunks = List.filled(tracks.size, List<Chunk>()), data = List<u8>()
+    for group in in_time_order(tracks).chunks_by(timed => timed.track) {
+      offset = data_start + data.size
+      chunk = Chunk { sample_count: group.size, offset, is_wide: offset > reach }
+      chunks[group[0].track].push(chunk)
+      for timed in group { data.extend(tracks[timed.track].samples[timed.number].bytes) }
+    }
+
+    file = file_of([index_box(tracks, chunks), box("data", data)])
+    if file.size - data.size == data_start { return file }
+    data_start = file.size - data.size
+  }
 }
 
 // Reads from a file that's in memory.

@@ -21,6 +21,12 @@ pub type Recording {
   pub readonly data_body: Span,
 }
 
+pub fn Recording.tracks(self) -> List<index.Track> { @entries.map(entry => entry.track) }
+
+pub fn box_header(tag: Str, body_size: Size) -> List<u8> {
+  concat([tag, u64(body_size).be_bytes()])
+}
+
 // `read_at` fills a buffer from an offset in the file. It's never asked for bytes past `file_size`.
 pub fn open<E>(file_size: Size, read_at: fn(Size, edit [u8]) fails E) -> Recording {
   (index_body, data_body) = find_boxes(file_size, read_at)

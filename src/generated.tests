@@ -1,0 +1,61 @@
+// Makes small recordings from a seed, and lays them out in the untidy ways that FORMAT.md allows.
+import random { Rng }
+import ./plain { Chunk, Sample, Track, box, file_of, index_box }
+
+pub data Generated { tracks: List<Track>, file: List<u8> }
+
+pub fn from_seed(seed: u32) -> Generated {
+  var rng = random.new(seed)
+  var tracks = List<Track>()
+  for _ in 0..rng.below(5) { tracks.push(any_track(edit rng)) }
+  Generated { file: any_layout(tracks, edit rng), tracks }
+}
+
+// The numbers are small, so that ties and runs are common.
+fn any_track(edit rng: Rng) -> Track {
+  var samples = List<Sample>()
+  longest = 1 + rng.below(9)
+  for _ in 0..rng.below(9) {
+    var bytes = List<u8>()
+    for _ in 0..=rng.below(longest) { bytes.push(u8(rng.below(256))) }
+    samples.push(Sample { duration: rng.below(3), bytes })
+  }
+
+  Track {
+    kind: u8(rng.below(3)),
+    ticks_per_second: 1 + rng.below(4),
+    first_tick: rng.below(3),
+    samples,
+  }
+}
+
+// Cuts the tracks into chunks anywhere, and stores those in any order, sometimes with gaps. Any
+// number of a track's offsets are wide, and either box comes first.
+fn any_layout(tracks: [Track], edit rng: Rng) -> List<u8> {
+  var chunks = List.filled(tracks.size, List<Chunk>()), contents = List<(Int, Int, List<u8>)>()
+  for number, track in tracks {
+    first_wide = rng.below(9)
+    var done = 0
+    while done < track.samples.size {
+      sample_count = 1 + rng.below(track.samples.size - done)
+      bytes = track.samples[done..done + sample_count].flat_map(sample => sample.bytes)
+      contents.push((number, chunks[number].size, bytes))
+      chunks[number].push(Chunk { sample_count, offset: 0, is_wide: done >= first_wide })
+      done += sample_count
+    }
+  }
+
+  index_is_first = rng.below(2) == 0
+  data_start = 20 + if index_is_first { index_box(tracks, chunks).size } else { 0 }
+  rng.shuffle(edit contents)
+  var data = List<u8>()
+  for (track, chunk, bytes) in contents {
+    chunks[track][chunk].offset = data_start + data.size
+    data.extend(bytes)
+    if rng.below(4) == 0 { data.extend("gap") }
+  }
+
+  var boxes: List<List<u8>> = [box("data", data), index_box(tracks, chunks)]
+  if index_is_first { boxes.reverse() }
+  file_of(boxes)
+}
