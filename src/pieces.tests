@@ -1,0 +1,46 @@
+import ./plain
+
+data Copied { reads: List<Text>, writes: List<Text> }
+
+// Copies two tracks, "abcdef" and "XYZ", taking two bytes and one byte in turn.
+fn copied(file: Str, sources: [List<Span>], max_piece_size: PieceSize) -> Copied {
+  order = List.filled_by(6, i => Chunk { track: u8(i % 2), sample_count: 1, size: 2 - i % 2 })
+  var reads = List<Text>(), writes = List<Text>()
+  copy_samples(
+    sources,
+    order,
+    max_piece_size,
+    (at, edit into) => {
+      plain.read_at(file, at, edit into)
+      reads.push(into.utf8_lossy())
+    },
+    piece => writes.push(piece.utf8_lossy()),
+  )
+
+  Copied { reads, writes }
+}
+
+fn span(start: Size, end: Size) -> Span { Span { start, end } }
+
+test "a piece takes one read for each track" {
+  expect copied("abcdef.XYZ", [[span(0, 6)], [span(7, 10)]], 6)
+    == Copied { reads: ["abcd", "XY", "ef", "Z"], writes: ["abXcdY", "efZ"] }
+}
+
+test "samples that are in order already take one read" {
+  sources: List<List<Span>> = [
+    [span(0, 2), span(3, 5), span(6, 8)],
+    [span(2, 3), span(5, 6), span(8, 9)],
+  ]
+
+  expect copied("abXcdYefZ", sources, 99) == Copied { reads: ["abXcdYefZ"], writes: ["abXcdYefZ"] }
+}
+
+test "pieces of any size give the same bytes, and read each of them once" {
+  size = each(1..=10)
+  sources: List<List<Span>> = [[span(8, 11), span(1, 4)], [span(6, 8), span(0, 1)]]
+  result = copied("Zdef..XYabc", sources, size)
+  expect result.writes == "abXcdYefZ".bytes.chunks(size).map(piece => piece.utf8_lossy())
+  expect result.reads.all(bytes => bytes.size <= size)
+  expect result.reads.join("").bytes.sorted() == "XYZabcdef".bytes
+}
