@@ -1,0 +1,54 @@
+import ./damage { Damage }
+import ./generated
+import ./plain
+
+type SmallPiece = Int where 1 <= it <= 40
+
+fn rearranged(file: [u8], limits: Limits = Limits {}) -> List<u8> {
+  var output = List<u8>()
+  rearrange(
+    file.size,
+    (at, edit into) => plain.read_at(file, at, edit into),
+    bytes => output.extend(bytes),
+    limits,
+  )
+
+  output
+}
+
+// Returns a reach that's usually among the chunks, so that some offsets are wide and some aren't.
+fn reach_for(made: generated.Generated, from_end: u8) -> u32 {
+  u32(max(plain.rearranged(made.tracks).size - from_end % 80, 0))
+}
+
+test "the output is the plain version's" (seed: u32, from_end: u8, piece_size: SmallPiece) {
+  made = generated.from_seed(seed)
+  expect rearranged(made.file) == plain.rearranged(made.tracks)
+
+  narrow_reach = reach_for(made, from_end)
+  expect rearranged(made.file, Limits { narrow_reach, piece_size })
+    == plain.rearranged(made.tracks, narrow_reach)
+}
+
+test "a second run changes nothing" (seed: u32, from_end: u8, piece_size: SmallPiece) {
+  made = generated.from_seed(seed)
+  limits = Limits { narrow_reach: reach_for(made, from_end), piece_size }
+  once = rearranged(made.file, limits)
+  expect rearranged(once, limits) == once
+}
+
+test "a changed byte is refused, or makes another recording" (seed: u32, place: u16, byte: u8) {
+  var file = generated.from_seed(seed).file
+  file[place % file.size] = byte
+  limits = Limits { piece_size: 64 }
+  once = rearranged(file, limits) catch Damage(_) { return }
+  expect rearranged(once, limits) == once
+}
+
+test "as many tracks as the format allows" {
+  tracks = List.filled_by(255, number => {
+    plain.Track { ..plain.track_of("a{number} b{number}"), ticks_per_second: number + 1 }
+  })
+
+  expect rearranged(plain.rearranged(tracks, reach: 0)) == plain.rearranged(tracks)
+}
