@@ -22,3 +22,5 @@ SPEC.md is a short brief. These are the readings that the program follows.
 ## Other rules
 - Samples that play at the same time are stored in the order of their tracks.
 - Neighboring samples of one track share a chunk, and neighboring runs of one value are joined.
+- Bytes of the data box that belong to no sample are left out, and the report counts them.
+- A recording without samples needs only its index before it can play.

@@ -2,13 +2,13 @@
 import random { Rng }
 import ./plain { Chunk, Sample, Track, box, file_of, index_box }
 
-pub data Generated { tracks: List<Track>, file: List<u8> }
+pub data Generated { tracks: List<Track>, file: List<u8>, bytes_needed: Int }
 
 pub fn from_seed(seed: u32) -> Generated {
   var rng = random.new(seed)
   var tracks = List<Track>()
   for _ in 0..rng.below(5) { tracks.push(any_track(edit rng)) }
-  Generated { file: any_layout(tracks, edit rng), tracks }
+  any_layout(tracks, edit rng)
 }
 
 // The numbers are small, so that ties and runs are common.
@@ -31,7 +31,7 @@ fn any_track(edit rng: Rng) -> Track {
 
 // Cuts the tracks into chunks anywhere, and stores those in any order, sometimes with gaps. Any
 // number of a track's offsets are wide, and either box comes first.
-fn any_layout(tracks: [Track], edit rng: Rng) -> List<u8> {
+fn any_layout(tracks: [Track], edit rng: Rng) -> Generated {
   var chunks = List.filled(tracks.size, List<Chunk>()), contents = List<(Int, Int, List<u8>)>()
   for number, track in tracks {
     first_wide = rng.below(9)
@@ -57,5 +57,11 @@ fn any_layout(tracks: [Track], edit rng: Rng) -> List<u8> {
 
   var boxes: List<List<u8>> = [box("data", data), index_box(tracks, chunks)]
   if index_is_first { boxes.reverse() }
-  file_of(boxes)
+  file = file_of(boxes)
+  index_end = if index_is_first { data_start - 12 } else { file.size }
+  Generated {
+    tracks: copy tracks,
+    file,
+    bytes_needed: plain.bytes_needed(tracks, chunks, index_end),
+  }
 }

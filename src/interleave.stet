@@ -23,8 +23,8 @@ pub fn interleave(tracks: [Track]) -> List<Chunk> {
   var sizes = tracks.map(track => track.sizes.reader())
   var queue = Heap<Waiting>()
   for number, track in tracks {
-    time = Time { ticks: track.first_tick, ticks_per_second: track.ticks_per_second }
-    if track.sizes.size > 0 { queue.push(Waiting { track: u8(number), time }, goes_first) }
+    time = timing.start_of(track) else continue
+    queue.push(Waiting { track: u8(number), time }, goes_first)
   }
 
   var chunks = List<Chunk>()

@@ -94,5 +94,29 @@ pub fn rearranged(tracks: [Track], reach: Int = 0xffff_ffff) -> List<u8> {
   }
 }
 
+// Returns the size of the shortest start of the file that has the index, and the earliest samples.
+pub fn bytes_needed(tracks: [Track], chunks: [List<Chunk>], index_end: Int) -> Int {
+  samples = in_time_order(tracks)
+  var needed = index_end
+  for timed in samples.filter(timed => timed.seconds == samples[0].seconds) {
+    needed = max(needed, sample_ends(tracks[timed.track], chunks[timed.track])[timed.number])
+  }
+
+  needed
+}
+
+fn sample_ends(track: Track, chunks: [Chunk]) -> List<Int> {
+  var ends = List<Int>()
+  for chunk in chunks {
+    var end = chunk.offset
+    for _ in 0..chunk.sample_count {
+      end += track.samples[ends.size].bytes.size
+      ends.push(end)
+    }
+  }
+
+  ends
+}
+
 // Reads from a file that's in memory.
 pub fn read_at(file: [u8], at: Size, edit into: [u8]) { into.copy_from(file[at..at + into.size]) }

@@ -49,6 +49,8 @@ pub fn Plan.new(tracks: [Track], reach: u32 = widening.narrow_reach) -> Plan {
   Plan { entries, chunks, data_start }
 }
 
+pub fn Plan.index_end(self) -> Size { @data_start - box_header_size }
+
 pub fn Plan.data_size(self) -> Size { @chunks.sum(chunk => chunk.size) }
 
 // Returns all of the output that comes before its first chunk.

@@ -4,17 +4,19 @@ import ./plain
 
 type SmallPiece = Int where 1 <= it <= 40
 
-fn rearranged(file: [u8], limits: Limits = Limits {}) -> List<u8> {
+fn run(file: [u8], limits: Limits) -> (List<u8>, Report) {
   var output = List<u8>()
-  rearrange(
+  report = rearrange(
     file.size,
     (at, edit into) => plain.read_at(file, at, edit into),
     bytes => output.extend(bytes),
     limits,
   )
 
-  output
+  (output, report)
 }
+
+fn rearranged(file: [u8], limits: Limits = Limits {}) -> List<u8> { run(file, limits).0 }
 
 // Returns a reach that's usually among the chunks, so that some offsets are wide and some aren't.
 fn reach_for(made: generated.Generated, from_end: u8) -> u32 {
@@ -35,6 +37,20 @@ test "a second run changes nothing" (seed: u32, from_end: u8, piece_size: SmallP
   limits = Limits { narrow_reach: reach_for(made, from_end), piece_size }
   once = rearranged(made.file, limits)
   expect rearranged(once, limits) == once
+}
+
+test "the report counts just the bytes that playback needs" (seed: u32, from_end: u8) {
+  made = generated.from_seed(seed)
+  (output, report) =
+    run(made.file, Limits { narrow_reach: reach_for(made, from_end), piece_size: 64 })
+  expect report.before == Startup { bytes_needed: made.bytes_needed, file_size: made.file.size }
+
+  // The output ends with the samples in time order, so all but the earliest can be cut off its end.
+  samples = plain.in_time_order(made.tracks)
+  later = samples.filter(timed => timed.seconds > samples[0].seconds)
+  later_size = later.sum(timed => made.tracks[timed.track].samples[timed.number].bytes.size)
+  spare = if samples.is_empty() { recording.box_header_size } else { later_size }
+  expect report.after == Startup { bytes_needed: output.size - spare, file_size: output.size }
 }
 
 test "a changed byte is refused, or makes another recording" (seed: u32, place: u16, byte: u8) {

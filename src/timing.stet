@@ -1,8 +1,14 @@
 // Compares the times of samples whose tracks tick at different rates.
-import ./index { TickRate }
+import ./index { TickRate, Track }
 
 // A number of seconds, as a fraction. It's never rounded, which could turn an order into a tie.
 pub data Time { ticks: u64, ticks_per_second: TickRate }
+
+// Returns the time of a track's first sample, if it has one.
+pub fn start_of(track: Track) -> Time? {
+  if track.sizes.size == 0 { return none }
+  Time { ticks: track.first_tick, ticks_per_second: track.ticks_per_second }
+}
 
 pub fn Time.is_before(self, other: Time) -> Bool {
   claim never panics
