@@ -1,0 +1,163 @@
+#!/usr/bin/env python3
+"""Runs the built program, $PROGRAM, on recordings of real size. It runs in an empty folder.
+
+The large inputs are sparse and their outputs go to a pipe, so little disk space is needed.
+"""
+import itertools
+import os
+import signal
+import struct
+import subprocess
+import time
+from collections import namedtuple
+from fractions import Fraction
+
+PROGRAM = os.environ["PROGRAM"]
+SIGNATURE = b"REEL\0\0\0\1"
+REACH = 2**32 - 1
+MIB = 2**20
+
+Track = namedtuple("Track", "kind rate duration sizes")
+Chunk = namedtuple("Chunk", "sample_count offset")
+
+
+def runs(values):
+    pairs = [(len(list(same)), value) for value, same in itertools.groupby(values)]
+    return struct.pack(">I", len(pairs)) + b"".join(struct.pack(">II", *pair) for pair in pairs)
+
+
+def box_header(tag, size):
+    return tag + struct.pack(">Q", size)
+
+
+def index_box(tracks, chunks):
+    body = bytes([len(tracks)])
+    for track, own in zip(tracks, chunks):
+        body += struct.pack(">BII", track.kind, track.rate, 0)
+        body += runs([track.duration] * len(track.sizes)) + runs(track.sizes)
+        body += runs(chunk.sample_count for chunk in own)
+        narrow = [chunk.offset for chunk in own if chunk.offset <= REACH]
+        wide = [chunk.offset for chunk in own if chunk.offset > REACH]
+        body += struct.pack(f">I{len(narrow)}I", len(narrow), *narrow)
+        body += struct.pack(f">I{len(wide)}Q", len(wide), *wide)
+    return box_header(b"indx", len(body)) + body
+
+
+def mark(track_number, sample_number):
+    """A sample begins with its mark, and the rest of it is zeros."""
+    return struct.pack(">I", (track_number + 1) << 24 | sample_number)
+
+
+def write_upload(path, tracks):
+    """Writes one track after another, and then the index."""
+    with open(path, "wb") as file:
+        file.write(SIGNATURE + box_header(b"data", sum(sum(track.sizes) for track in tracks)))
+        chunks = []
+        for track_number, track in enumerate(tracks):
+            chunks.append([Chunk(len(track.sizes), file.tell())])
+            for number, size in enumerate(track.sizes):
+                file.write(mark(track_number, number))
+                if size < MIB:
+                    file.write(bytes(size - 4))
+                else:
+                    file.seek(size - 4, os.SEEK_CUR)
+        file.write(index_box(tracks, chunks))
+
+
+def in_time_order(tracks):
+    samples = sorted(
+        (Fraction(number * track.duration, track.rate), track_number, number, size)
+        for track_number, track in enumerate(tracks)
+        for number, size in enumerate(track.sizes)
+    )
+    return [sample[1:] for sample in samples]
+
+
+def expected_header(tracks, samples):
+    """Lays the file out again and again, until the index has the size that its offsets assume."""
+    header = b""
+    while True:
+        chunks, offset = [[] for _ in tracks], len(header)
+        for track_number, group in itertools.groupby(samples, lambda sample: sample[0]):
+            sizes = [size for _, _, size in group]
+            chunks[track_number].append(Chunk(len(sizes), offset))
+            offset += sum(sizes)
+        laid_out = SIGNATURE + index_box(tracks, chunks) + box_header(b"data", offset - len(header))
+        if laid_out == header:
+            return header
+        header = laid_out
+
+
+def start(*arguments):
+    return subprocess.Popen([PROGRAM, *arguments], stdout=subprocess.PIPE, stderr=subprocess.PIPE)
+
+
+def check_output(path, tracks):
+    """Compares every byte of the output with what it should be, and returns the report."""
+    samples = in_time_order(tracks)
+    header = expected_header(tracks, samples)
+    process = start(path, "-")
+    assert process.stdout.read(len(header)) == header, "the header is wrong"
+    for track_number, number, size in samples:
+        assert process.stdout.read(4) == mark(track_number, number), (track_number, number)
+        for done in range(4, size, MIB):
+            count = min(MIB, size - done)
+            assert process.stdout.read(count) == bytes(count), (track_number, number)
+    rest, report = process.communicate()
+    assert process.returncode == 0 and rest == b"", report
+    return report.decode()
+
+
+def long_episode():
+    sound = Track(0, 44100, 1152, [40 + number * 7 % 23 for number in range(138_000)])
+    picture = Track(1, 30000, 1001, [90 + number * 11 % 61 for number in range(108_000)])
+    tracks = [sound, picture, Track(2, 1, 300, [20] * 12)]
+    write_upload("episode", tracks)
+    check_output("episode", tracks)
+
+    subprocess.run([PROGRAM, "episode", "episode"], check=True, capture_output=True)
+    check_output("episode", tracks)
+
+
+def near_four_gib(excess):
+    """With every offset narrow, the last of its 12 chunks would start `excess` bytes out of reach.
+
+    The 9 chunks before that are each as small as the 4 bytes that a wide offset adds to the index.
+    """
+    tracks = [Track(0, 1, 1, [2**31] + [4] * 5), Track(1, 1, 1, [5] + [4] * 5)]
+    header_size = len(expected_header(tracks, in_time_order(tracks)))
+    tracks[1].sizes[0] = REACH + excess - header_size - 2**31 - 9 * 4
+    write_upload("huge", tracks)
+    return tracks
+
+
+def widening():
+    assert "wide offsets" not in check_output("huge", near_four_gib(0))
+    assert "wide offsets: 10\n" in check_output("huge", near_four_gib(1))
+
+
+def start_saving_huge():
+    """Returns a run that has begun to write its temporary file in the folder named saved."""
+    near_four_gib(0)
+    process = start("huge", "saved/out")
+    while not any(entry.stat().st_size > 0 for entry in os.scandir("saved")):
+        assert process.poll() is None, process.stderr.read()
+        time.sleep(0.001)
+    return process
+
+
+def interruptions():
+    os.mkdir("saved")
+    process = start_saving_huge()
+    process.send_signal(signal.SIGTERM)
+    assert process.wait() == -signal.SIGTERM and os.listdir("saved") == []
+
+    process = start_saving_huge()
+    os.truncate("huge", MIB)
+    assert process.wait() == 2 and os.listdir("saved") == []
+    assert b"changed" in process.stderr.read()
+
+
+long_episode()
+widening()
+interruptions()
