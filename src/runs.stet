@@ -53,30 +53,71 @@ pub type Reader {
   rest: [Run],
   used: u32 = 0,  // How many values of the first run have been read.
 }
+  claim if @rest.is_empty() { @used == 0 } else { @used < @rest[0].count }
 
-pub fn Runs.reader(self) -> Reader { Reader { rest: @runs } }
+// The values that haven't been read.
+pub spec fn Reader.unread(self) -> [u32] { expand_rest(@rest, @used) }
 
-pub fn Reader.is_at_end(self) -> Bool { @rest.is_empty() }
+spec fn expand_rest(runs: [Run], used: Int) -> [u32] {
+  first = runs.first() else return []
+  repeated(first.value, first.count - used) + expand(runs[1..])
+}
+
+// `expand` works from the last run, and a reader from the first.
+proof fn expand_from_front(runs: [Run]) {
+  claim expand(runs) == expand_rest(runs, 0)
+
+  if runs.size > 1 { expand_from_front(runs[..runs.size - 1]) }
+}
+
+pub fn Runs.reader(self) -> Reader {
+  claim result.unread() == expand(@runs)
+
+  proof expand_from_front(@runs)
+  Reader { rest: @runs }
+}
+
+pub fn Reader.is_at_end(self) -> Bool {
+  claim result == @unread().is_empty()
+
+  @rest.is_empty()
+}
 
 // Returns the next value. There has to be one.
 pub fn Reader.next(edit self) -> u32 {
-  run = @rest.first() else panic("read past the end of a table")
-  @used += 1
-  if @used == run.count { self = Reader { rest: @rest[1..] } }
-  run.value
+  claim (old self).unread() == [result] + @unread()
+
+  @next_run(1).value
 }
 
 // Returns the sum of the next `count` values, a run at a time. There have to be that many.
 pub fn Reader.sum_next(edit self, count: u32) -> u64 {
+  claim count <= (old self).unread().size
+  claim result == (old self).unread()[..count].sum() and @unread() == (old self).unread()[count..]
+
+  spec values = @unread()
   var sum = u64(0), left = count
   while left > 0 {
-    run = @rest.first() else panic("read past the end of a table")
-    taken = min(left, run.count - @used)
-    sum += u64(taken) * run.value
-    left -= taken
-    @used += taken
-    if @used == run.count { self = Reader { rest: @rest[1..] } }
+    invariant left <= count and count - left <= values.size
+    invariant sum == values[..count - left].sum() and @unread() == values[count - left..]
+
+    run = @next_run(left)
+    sum += u64(run.count) * run.value
+    left -= run.count
   }
 
   sum
+}
+
+// Reads the rest of the current run, or its next `max_count` values if that's fewer.
+fn Reader.next_run(edit self, max_count: Count) -> Run {
+  claim result.count <= max_count
+  claim (old self).unread() == repeated(result.value, result.count) + @unread()
+
+  run = @rest.first() else panic("read past the end of a table")
+  count = min(max_count, run.count - @used)
+  proof expand_from_front(@rest[1..])
+  @used += count
+  if @used == run.count { self = Reader { rest: @rest[1..] } }
+  Run { count, value: run.value }
 }
