@@ -158,6 +158,17 @@ def interruptions():
     assert b"changed" in process.stderr.read()
 
 
+def growing_input():
+    """The run can't finish while its output isn't being read, so the input grows under it."""
+    process = start("episode", "-")
+    process.stdout.read(1)
+    with open("episode", "ab") as file:
+        file.write(b"more")
+    _, report = process.communicate()
+    assert process.returncode == 2 and b"changed" in report, report
+
+
 long_episode()
+growing_input()
 widening()
 interruptions()
