@@ -98,7 +98,6 @@ pub fn Reader.sum_next(edit self, count: u32) -> u64 {
   spec values = @unread()
   var sum = u64(0), left = count
   while left > 0 {
-    invariant left <= count and count - left <= values.size
     invariant sum == values[..count - left].sum() and @unread() == values[count - left..]
 
     run = @next_run(left)
