@@ -24,3 +24,6 @@ SPEC.md is a short brief. These are the readings that the program follows.
 - Neighboring samples of one track share a chunk, and neighboring runs of one value are joined.
 - Bytes of the data box that belong to no sample are left out, and the report counts them.
 - A recording without samples needs only its index before it can play.
+- The input has to be a regular file, since its index may be at the end.
+- Ctrl-C removes the output's hidden temporary file. A kill or a crash can leave it behind.
+- On standard output, a failure while copying leaves a partial recording, and a nonzero exit code.

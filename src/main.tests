@@ -5,6 +5,8 @@ import server/scenarios {
 }
 import ./plain { Chunk, Track, box, file_of, index_box, track_of }
 
+const episode: [u8] = embed "../examples/episode.reel"
+
 fn tracks() -> List<Track> {
   [track_of("s0 s1 s2 s3"), Track { ..track_of("PIC0 PIC2", duration: 2), kind: 1 }]
 }
@@ -51,6 +53,16 @@ test "the report says how many bytes a player needs" with scenarios {
 
     write_file("gaps", file_of([box("indx", [0]), box("data", "gap")]))
     expect run_command("gaps out").stderr.ends_with("\nunused bytes left out: 3\n")
+  })
+}
+
+test "the README's example" with scenarios {
+  with_tool(() => {
+    write_file("episode.reel", episode)
+    expect run_command("episode.reel ready.reel").stderr.lines() == [
+      "before: playback starts after 5925 of 5925 bytes",
+      "after:  playback starts after 1044 of 6021 bytes",
+    ]
   })
 }
 
