@@ -118,5 +118,97 @@ fn sample_ends(track: Track, chunks: [Chunk]) -> List<Int> {
   ends
 }
 
+// What a player finds in a file. `chunks` has a list for each track.
+pub data Parsed { tracks: List<Track>, chunks: List<List<Chunk>> }
+
+// Reads a recording as a player would. It's none if the file breaks any rule of FORMAT.md.
+pub fn parse(file: [u8]) -> Parsed? {
+  if not file.starts_with(file_of([])) { return none }
+  first = try box_at(file, 8)
+  second = try box_at(file, first.end)
+  (index, data) = if first.tag == "indx".bytes { (first, second) } else { (second, first) }
+  if index.tag != "indx".bytes or data.tag != "data".bytes or second.end < file.size { return none }
+
+  var fields = Fields { rest: file[index.start..index.end] }
+  var parsed = Parsed { tracks: [], chunks: [] }
+  var is_free = List.filled_by(file.size, at => data.start <= at < data.end)
+  for _ in 0..try next_number(edit fields, 1) {
+    (track, chunks) = try next_track(edit fields, file, edit is_free)
+    parsed.tracks.push(track)
+    parsed.chunks.push(chunks)
+  }
+
+  if fields.rest.is_empty() { parsed } else { none }
+}
+
+// The part of an index that hasn't been read.
+data Fields { rest: [u8] }
+
+data FoundBox { tag: List<u8>, start: Int, end: Int }
+
+fn box_at(file: [u8], at: Int) -> FoundBox? {
+  size = try file.be64(at + 4)
+  if size > u64(file.size - at - 12) { return none }
+  FoundBox { tag: file[at..at + 4], start: at + 12, end: at + 12 + Int(size) }
+}
+
+// `is_free` says which bytes of the file are in the data box, and aren't yet part of a sample.
+fn next_track(edit fields: Fields, file: [u8], edit is_free: List<Bool>) -> (Track, List<Chunk>)? {
+  kind = try next_number(edit fields, 1)
+  ticks_per_second = try next_number(edit fields, 4)
+  first_tick = try next_number(edit fields, 4)
+  durations = try next_table(edit fields, file.size)
+  sizes = try next_table(edit fields, file.size)
+  sample_counts = try next_table(edit fields, file.size)
+  if kind > 2 or ticks_per_second == 0 or sizes.has(0) or sample_counts.has(0) { return none }
+  if durations.size != sizes.size or sample_counts.sum() != sizes.size { return none }
+
+  var chunks = List<Chunk>()
+  for width in [4, 8] {
+    for _ in 0..try next_number(edit fields, 4) {
+      sample_count = try sample_counts.get(chunks.size)
+      offset = try next_number(edit fields, width)
+      chunks.push(Chunk { sample_count, offset, is_wide: width == 8 })
+    }
+  }
+
+  if chunks.size < sample_counts.size { return none }
+  var samples = List<Sample>()
+  for chunk in chunks {
+    var at = chunk.offset
+    for _ in 0..chunk.sample_count {
+      start = at
+      for _ in 0..sizes[samples.size] {
+        if is_free.get(at) != true { return none }
+        is_free[at] = false
+        at += 1
+      }
+
+      samples.push(Sample { duration: durations[samples.size], bytes: file[start..at] })
+    }
+  }
+
+  (Track { kind: u8(kind), ticks_per_second, first_tick, samples }, chunks)
+}
+
+// No sample is empty, so a table can't have more values than the file has bytes.
+fn next_table(edit fields: Fields, file_size: Size) -> List<Int>? {
+  var values = List<Int>()
+  for _ in 0..try next_number(edit fields, 4) {
+    count = try next_number(edit fields, 4)
+    if count == 0 or values.size + count > file_size { return none }
+    values.grow_by(count, try next_number(edit fields, 4))
+  }
+
+  values
+}
+
+fn next_number(edit fields: Fields, width: Size) -> Int? {
+  var number = u64(0)
+  for byte in try fields.rest.slice(0, width) { number = number * 256 + byte }
+  fields.rest = fields.rest[width..]
+  Int.of(number)
+}
+
 // Reads from a file that's in memory.
 pub fn read_at(file: [u8], at: Size, edit into: [u8]) { into.copy_from(file[at..at + into.size]) }

@@ -53,12 +53,44 @@ test "the report counts just the bytes that playback needs" (seed: u32, from_end
   expect report.after == Startup { bytes_needed: output.size - spare, file_size: output.size }
 }
 
+test "a player finds the same samples in the output" (
+  seed: u32,
+  from_end: u8,
+  piece_size: SmallPiece,
+) {
+  made = generated.from_seed(seed)
+  output = rearranged(made.file, Limits { narrow_reach: reach_for(made, from_end), piece_size })
+  expect plain.parse(output)?.tracks == made.tracks
+}
+
+// Expects that the file is refused if it breaks FORMAT.md, and is rearranged if it doesn't.
+fn expect_right_verdict(file: [u8]) {
+  limits = Limits { piece_size: 64 }
+  parsed = plain.parse(file)
+  once = rearranged(file, limits) catch Damage(_) {
+    expect parsed is none
+    return
+  }
+
+  expect parsed is some(valid) and once == plain.rearranged(valid.tracks)
+  expect rearranged(once, limits) == once
+}
+
 test "a changed byte is refused, or makes another recording" (seed: u32, place: u16, byte: u8) {
   var file = generated.from_seed(seed).file
   file[place % file.size] = byte
-  limits = Limits { piece_size: 64 }
-  once = rearranged(file, limits) catch Damage(_) { return }
-  expect rearranged(once, limits) == once
+  expect_right_verdict(file)
+}
+
+test "each byte that's off by one is refused, or makes another recording" {
+  original = generated.from_seed(u32(each(0..8))).file
+  for at, byte in original {
+    for changed in [byte +% 1, byte -% 1] {
+      var file = copy original
+      file[at] = changed
+      expect_right_verdict(file)
+    }
+  }
 }
 
 test "as many tracks as the format allows" {
