@@ -2,7 +2,14 @@
 import random { Rng }
 import ./plain { Chunk, Sample, Track, box, file_of, index_box }
 
-pub data Generated { tracks: List<Track>, file: List<u8>, bytes_needed: Int }
+pub data Generated {
+  tracks: List<Track>,
+  file: List<u8>,
+  data_start: Int,  // Where the data box's body starts and ends.
+  data_end: Int,
+  bytes_needed: Int,
+  unused_bytes: Int,
+}
 
 pub fn from_seed(seed: u32) -> Generated {
   var rng = random.new(seed)
@@ -48,11 +55,14 @@ fn any_layout(tracks: [Track], edit rng: Rng) -> Generated {
   index_is_first = rng.below(2) == 0
   data_start = 20 + if index_is_first { index_box(tracks, chunks).size } else { 0 }
   rng.shuffle(edit contents)
-  var data = List<u8>()
+  var data = List<u8>(), unused_bytes = 0
   for (track, chunk, bytes) in contents {
     chunks[track][chunk].offset = data_start + data.size
     data.extend(bytes)
-    if rng.below(4) == 0 { data.extend("gap") }
+    if rng.below(4) == 0 {
+      data.extend("gap")
+      unused_bytes += 3
+    }
   }
 
   var boxes: List<List<u8>> = [box("data", data), index_box(tracks, chunks)]
@@ -62,6 +72,9 @@ fn any_layout(tracks: [Track], edit rng: Rng) -> Generated {
   Generated {
     tracks: copy tracks,
     file,
+    data_start,
+    data_end: data_start + data.size,
     bytes_needed: plain.bytes_needed(tracks, chunks, index_end),
+    unused_bytes,
   }
 }

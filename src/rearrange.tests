@@ -53,6 +53,34 @@ test "the report counts just the bytes that playback needs" (seed: u32, from_end
   expect report.after == Startup { bytes_needed: output.size - spare, file_size: output.size }
 }
 
+test "the report counts the wide offsets and the unused bytes" (seed: u32, from_end: u8) {
+  made = generated.from_seed(seed)
+  (output, report) =
+    run(made.file, Limits { narrow_reach: reach_for(made, from_end), piece_size: 64 })
+  parsed = plain.parse(output) else panic("the output isn't a recording")
+  expect report.wide_offsets == parsed.chunks.sum(chunks => chunks.count(chunk => chunk.is_wide))
+  expect report.unused_bytes == made.unused_bytes
+}
+
+test "samples are read once, and copied in pieces" (seed: u32, piece_size: SmallPiece) {
+  made = generated.from_seed(seed)
+  var read_sizes = List<Size>(), write_sizes = List<Size>()
+  _ = rearrange(
+    made.file.size,
+    (at, edit into) => {
+      plain.read_at(made.file, at, edit into)
+      if made.data_start <= at < made.data_end { read_sizes.push(into.size) }
+    },
+    bytes => write_sizes.push(bytes.size),
+    Limits { piece_size },
+  )
+
+  sample_bytes = made.tracks.sum(track => track.samples.sum(sample => sample.bytes.size))
+  expect read_sizes.sum() == sample_bytes
+  expect read_sizes.all(size => size <= piece_size)
+  expect write_sizes[1..].all(size => size <= piece_size)  // The first write is the header.
+}
+
 test "a player finds the same samples in the output" (
   seed: u32,
   from_end: u8,
