@@ -7,6 +7,7 @@ pub const signature: [u8] = ['R', 'E', 'E', 'L', 0, 0, 0, 1]
 pub const index_tag = "indx"
 pub const data_tag = "data"
 pub const box_header_size = 12
+const first_index_read = 16 << 20  // Enough for the whole index of a million samples or so.
 
 // The bytes of a file from `start` up to, but not including, `end`.
 pub data Span { start: Size, end: Size } where start <= end
@@ -30,10 +31,7 @@ pub fn box_header(tag: Str, body_size: Size) -> List<u8> {
 // `read_at` fills a buffer from an offset in the file. It's never asked for bytes past `file_size`.
 pub fn open<E>(file_size: Size, read_at: fn(Size, edit [u8]) fails E) -> Recording {
   (index_body, data_body) = find_boxes(file_size, read_at)
-  var body = List.filled(index_body.size(), u8(0))
-  read_at(index_body.start, edit body)
-  entries = index.decode(body)
-
+  entries = read_index(index_body, first_index_read, read_at)
   chunks = entries.map(entry => locate_chunks(entry, data_body))
   if any_overlap(chunks) { fail Damage.chunks_overlap }
   Recording { entries, chunks, index_body, data_body }
@@ -65,6 +63,23 @@ fn find_boxes<E>(file_size: Size, read_at: fn(Size, edit [u8]) fails E) -> (Span
   }
 
   (index_body else fail Damage.no_index, data_body else fail Damage.no_data)
+}
+
+// A damaged box may be as large as the file, and full of samples. So more of it is only read while
+// what has been read could be the start of an index.
+fn read_index<E>(body: Span, first_read: Size, read_at: fn(Size, edit [u8]) fails E) -> Index {
+  require first_read > 0
+
+  var bytes = List<u8>()
+  loop {
+    done = bytes.size
+    bytes.grow_to(min(body.size(), max(first_read, 2 * done)), 0)
+    read_at(body.start + done, edit bytes[done..])
+    if bytes.size == body.size() { return index.decode(bytes) }
+
+    _ = index.decode(bytes) catch :index_cut_short { continue }
+    fail Damage.index_too_long
+  }
 }
 
 fn locate_chunks(entry: Entry, data_body: Span) -> List<Span> {

@@ -1,3 +1,4 @@
+import ./generated
 import ./plain { Chunk, box, file_of, index_box, track_of }
 
 fn open_bytes(file: [u8]) -> Recording {
@@ -77,4 +78,29 @@ test "a file that's cut short anywhere is refused" {
 
     panic("{size} bytes were accepted")
   }
+}
+
+type Verdict = accepted(Index) | refused(Damage)
+
+fn verdict_on_index(body: [u8], first_read: Size) -> Verdict {
+  span = Span { start: 0, end: body.size }
+  entries = read_index(
+    span,
+    first_read,
+    (at, edit into) => plain.read_at(body, at, edit into),
+  ) catch damage {
+    return :refused(damage)
+  }
+
+  :accepted(entries)
+}
+
+test "an index that's read in steps gets the same verdict" (seed: u32, place: u16, byte: u8) {
+  var body = index.encode(open_bytes(generated.from_seed(seed).file).entries)
+  first_read = each(1, 7, 50)
+  expect verdict_on_index(body, first_read) == :accepted(index.decode(body))
+  expect verdict_on_index(body + List.filled(500, byte), first_read) == :refused(:index_too_long)
+
+  body[place % body.size] = byte
+  expect verdict_on_index(body, first_read) == verdict_on_index(body, body.size)
 }
