@@ -1,0 +1,68 @@
+#!/usr/bin/env python3
+"""Checks that the built program, $PROGRAM, never holds a recording's samples in memory.
+
+A child's peak resident memory starts from its parent's, so this is a small script of its own.
+"""
+import os
+import struct
+import subprocess
+import sys
+
+PROGRAM = os.environ["PROGRAM"]
+SIGNATURE = b"REEL\0\0\0\1"
+MIB = 2**20
+
+# Each track is four times this limit, so the program can't be holding even one of them.
+MEMORY_LIMIT = 48 * MIB
+TRACK_SIZE = 4 * MEMORY_LIMIT
+
+
+def box_header(tag, size):
+    return tag + struct.pack(">Q", size)
+
+
+def write_upload(path, sample_size):
+    """Writes a sparse recording, with two tracks of one chunk each, and the index at the end."""
+    count = TRACK_SIZE // sample_size
+    index = bytes([2])
+    for kind in range(2):
+        index += struct.pack(">BII", kind, 1, 0)
+        for run in [(count, 1), (count, sample_size), (1, count)]:
+            index += struct.pack(">III", 1, *run)
+        index += struct.pack(">III", 1, 20 + kind * TRACK_SIZE, 0)
+    with open(path, "wb") as file:
+        file.write(SIGNATURE + box_header(b"data", 2 * TRACK_SIZE))
+        file.seek(2 * TRACK_SIZE, os.SEEK_CUR)
+        file.write(box_header(b"indx", len(index)) + index)
+
+
+def run(*arguments):
+    """Checks a run's peak memory, and returns its exit code and how many bytes it printed."""
+    process = subprocess.Popen([PROGRAM, *arguments], stdout=subprocess.PIPE)
+    printed = sum(len(piece) for piece in iter(lambda: process.stdout.read(MIB), b""))
+    _, status, usage = os.wait4(process.pid, 0)
+    process.returncode = os.waitstatus_to_exitcode(status)
+    peak = usage.ru_maxrss * (1 if sys.platform == "darwin" else 1024)
+    assert peak < MEMORY_LIMIT, f"{arguments} took {peak // MIB} MiB"
+    return process.returncode, printed
+
+
+def copies(sample_size):
+    write_upload("in", sample_size)
+    exit_code, printed = run("in", "-")
+    assert exit_code == 0 and printed > 2 * TRACK_SIZE
+    assert run("in", "in") == (0, 0) and os.path.getsize("in") == printed
+    assert run("in", "-") == (0, printed)
+    os.remove("in")
+
+
+def samples_tagged_as_the_index():
+    with open("swapped", "wb") as file:
+        file.write(SIGNATURE + box_header(b"data", 0) + box_header(b"indx", 2 * TRACK_SIZE))
+        file.truncate(file.tell() + 2 * TRACK_SIZE)
+    assert run("swapped", "-") == (1, 0)
+
+
+copies(sample_size=TRACK_SIZE)
+copies(sample_size=4096)
+samples_tagged_as_the_index()
