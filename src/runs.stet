@@ -29,14 +29,25 @@ pub spec fn repeated(value: u32, count: Int) -> [u32] {
   if count <= 0 { [] } else { repeated(value, count - 1) + [value] }
 }
 
+// A table's first runs stand for no more values than all of them do.
+pub proof fn size_grows(runs: [Run], count: Int) {
+  require 0 <= count <= runs.size
+  claim expand(runs[..count]).size <= expand(runs).size
+
+  if count < runs.size { size_grows(runs[..runs.size - 1], count) }
+}
+
 pub fn Runs.new() -> Runs { Runs {} }
 
 pub fn Runs.has_room_for(self, count: Count) -> Bool { count <= max_size - @size }
+
+pub fn Runs.has_no_zero(self) -> Bool { @runs.all(run => run.value > 0) }
 
 // Adds a value to the end of the series, `count` times.
 pub fn Runs.push(edit self, value: u32, count: Count = 1) {
   require @has_room_for(count)
   claim expand(@runs) == expand(old @runs) + repeated(value, count)
+  claim if (old @runs).last()?.value != value { @runs == old @runs + [Run { count, value }] }
 
   if edit @runs.last() is some(last) and last.value == value {
     last.count += count
