@@ -1,7 +1,7 @@
 // A recording's index, and the body of the box that stores it. FORMAT.md describes each field.
 import cursor { Cursor }
 import ./damage { Damage }
-import ./runs { Count, Run, Runs, expand }
+import ./runs { Count, Run, Runs, expand, sum_first }
 
 pub const max_tracks = 255
 pub const narrow_offset_size = 4
@@ -36,6 +36,7 @@ pub fn ChunkTable.offset_count(self) -> Size { @narrow_offsets.size + @wide_offs
 
 pub fn ChunkTable.offset(self, chunk: Size) -> u64 {
   require chunk < @offset_count()
+  claim result == @start_of(chunk)
 
   narrow_count = @narrow_offsets.size
   if chunk < narrow_count { @narrow_offsets[chunk] } else { @wide_offsets[chunk - narrow_count] }
@@ -46,6 +47,25 @@ pub fn Entry.is_consistent(self) -> Bool {
   @track.durations.size == @track.sizes.size
     and @chunks.sample_counts.total == @track.sizes.size
     and @chunks.sample_counts.size == @chunks.offset_count()
+}
+
+// What FORMAT.md says that the tables mean. Samples and chunks are numbered within their track.
+
+// The total size of the samples before this one.
+pub spec fn Track.bytes_before(self, sample: Int) -> Int { sum_first(expand(@sizes.runs), sample) }
+
+pub spec fn ChunkTable.first_sample(self, chunk: Int) -> Int {
+  sum_first(expand(@sample_counts.runs), chunk)
+}
+
+pub spec fn ChunkTable.start_of(self, chunk: Int) -> Int {
+  if 0 <= chunk < @narrow_offsets.size { return @narrow_offsets[chunk] }
+  @wide_offsets.get(chunk - @narrow_offsets.size) else 0
+}
+
+pub spec fn Entry.chunk_size(self, chunk: Int) -> Int {
+  @track.bytes_before(@chunks.first_sample(chunk + 1))
+    - @track.bytes_before(@chunks.first_sample(chunk))
 }
 
 // Whether FORMAT.md allows the entry: it's consistent, and no sample or chunk is empty.

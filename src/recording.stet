@@ -2,6 +2,7 @@
 // No sample is read here.
 import ./damage { Damage }
 import ./index { Entry, Index }
+import ./runs { expand }
 
 pub const signature: [u8] = ['R', 'E', 'E', 'L', 0, 0, 0, 1]
 pub const index_tag = "indx"
@@ -14,13 +15,37 @@ pub data Span { start: Size, end: Size } where start <= end
 
 pub fn Span.size(self) -> Size { @end - @start }
 
-// Only `open` makes one, so its chunks are inside the data box, and none of them overlap.
 pub type Recording {
   pub readonly entries: Index,
   pub readonly chunks: List<List<Span>>,  // Each track's chunks, in the order that they play.
   pub readonly index_body: Span,
   pub readonly data_body: Span,
 }
+  claim index.is_valid(@entries)
+  claim @chunks.size == @entries.size
+    and every i in 0..@entries.size { are_chunks_of(@chunks[i], @entries[i]) }
+  // The chunks are inside the data box, and no byte is in two of them.
+  claim every of_track in @chunks { are_inside(of_track, @data_body) }
+  claim every at: Size { chunks_at(@chunks, at) <= 1 }
+
+// Whether the spans are where the entry says that its chunks are.
+pub spec fn are_chunks_of(spans: [Span], entry: Entry) -> Bool {
+  spans.size == entry.chunks.sample_counts.size and every i in 0..spans.size {
+    spans[i].start == entry.chunks.start_of(i)
+      and spans[i].end == spans[i].start + entry.chunk_size(i)
+  }
+}
+
+pub spec fn are_inside(spans: [Span], outer: Span) -> Bool {
+  every span in spans { outer.start <= span.start and span.end <= outer.end }
+}
+
+// How many chunks hold the file's byte at `at`.
+spec fn chunks_at(chunks: [List<Span>], at: Int) -> Int {
+  chunks.sum(of_track => spans_at(of_track, at))
+}
+
+spec fn spans_at(spans: [Span], at: Int) -> Int { spans.count(span => span.start <= at < span.end) }
 
 pub fn Recording.tracks(self) -> List<index.Track> { @entries.map(entry => entry.track) }
 
@@ -69,6 +94,7 @@ fn find_boxes<E>(file_size: Size, read_at: fn(Size, edit [u8]) fails E) -> (Span
 // what has been read could be the start of an index.
 fn read_index<E>(body: Span, first_read: Size, read_at: fn(Size, edit [u8]) fails E) -> Index {
   require first_read > 0
+  claim if succeeds { index.is_valid(result) }
 
   var bytes = List<u8>()
   loop {
@@ -85,14 +111,20 @@ fn read_index<E>(body: Span, first_read: Size, read_at: fn(Size, edit [u8]) fail
 fn locate_chunks(entry: Entry, data_body: Span) -> List<Span> {
   require entry.is_consistent()
   claim if succeeds {
-    every chunk in result {
-      data_body.start <= chunk.start and chunk.end <= data_body.end
-    }
+    are_chunks_of(result, entry) and are_inside(result, data_body)
   }
 
   var chunks = List<Span>()
   var sample_counts = entry.chunks.sample_counts.reader(), sizes = entry.track.sizes.reader()
   for chunk in 0..entry.chunks.offset_count() {
+    invariant sample_counts.unread() == expand(entry.chunks.sample_counts.runs)[chunk..]
+    invariant sizes.unread() == expand(entry.track.sizes.runs)[entry.chunks.first_sample(chunk)..]
+    invariant chunks.size == chunk and are_inside(chunks, data_body)
+    invariant every i in 0..chunk {
+      chunks[i].start == entry.chunks.start_of(i)
+        and chunks[i].end == chunks[i].start + entry.chunk_size(i)
+    }
+
     start = i128(entry.chunks.offset(chunk))
     end = start + sizes.sum_next(sample_counts.next())
     if start < data_body.start or end > data_body.end { fail Damage.chunk_outside_data }
@@ -104,12 +136,32 @@ fn locate_chunks(entry: Entry, data_body: Span) -> List<Span> {
 
 // Shared bytes would let a small file stand for an output of almost any size.
 fn any_overlap(chunks: [List<Span>]) -> Bool {
+  claim if not result {
+    every at: Size { chunks_at(chunks, at) <= 1 }
+  }
+
   var by_start = List<Span>()
-  for of_track in chunks { by_start.extend(of_track) }
+  for i, of_track in chunks {
+    invariant every at: Size { spans_at(by_start, at) == chunks_at(chunks[..i], at) }
+
+    by_start.extend(of_track)
+  }
+
   by_start.sort_by_int(chunk => chunk.start)
   for i in 1..by_start.size {
+    invariant every j in 1..min(i, by_start.size) { by_start[j - 1].end <= by_start[j].start }
+
     if by_start[i].start < by_start[i - 1].end { return true }
   }
 
+  prove every at: Size { spans_at(by_start, at) <= 1 } by { spans_in_order_are_apart(by_start, at) }
   false
+}
+
+proof fn spans_in_order_are_apart(spans: [Span], at: Int) {
+  require every i in 1..spans.size { spans[i - 1].end <= spans[i].start }
+  claim spans_at(spans, at) <= 1
+  claim if spans.last() is some(last) and at >= last.end { spans_at(spans, at) == 0 }
+
+  if spans.size > 0 { spans_in_order_are_apart(spans[..spans.size - 1], at) }
 }

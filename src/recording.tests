@@ -23,6 +23,11 @@ fn open_with(first: Int, second: Int, other: Int) -> Recording {
   open_bytes(file_of([data_box(), index_with(first, second, other)]))
 }
 
+fn damage_with(first: Int, second: Int, other: Int) -> Damage? {
+  _ = open_with(first, second, other) catch damage { return damage }
+  none
+}
+
 test "chunks may be in any order, with gaps between them" {
   opened = open_with(27, 20, 21)
   expect opened.data_body == Span { start: 20, end: 30 } and opened.index_body.start == 42
@@ -46,6 +51,25 @@ test "chunks that share a byte are refused" {
   expect open_with(20, 22, 25) fails Damage.chunks_overlap
   expect open_with(21, 27, 20) fails Damage.chunks_overlap
   expect open_with(20, 25, 25) fails Damage.chunks_overlap
+}
+
+test "three chunks are accepted just where they fit without sharing a byte" {
+  for first in 19..=30 {
+    for second in 19..=30 {
+      for other in 19..=30 {
+        bytes = [first, first + 1, first + 2, second, other, other + 1]
+        expected: Damage? = if bytes.any(at => not 20 <= at < 30) {
+          :chunk_outside_data
+        } else if Set.of(bytes).size < bytes.size {
+          :chunks_overlap
+        } else {
+          none
+        }
+
+        expect damage_with(first, second, other) == expected
+      }
+    }
+  }
 }
 
 test "a file needs its signature, and one box of each kind" {

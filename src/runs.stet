@@ -29,6 +29,13 @@ pub spec fn repeated(value: u32, count: Int) -> [u32] {
   if count <= 0 { [] } else { repeated(value, count - 1) + [value] }
 }
 
+// The sum of a series' first `count` values.
+pub spec fn sum_first(values: [u32], count: Int) -> Int {
+  claim 0 <= result <= values.sum()
+
+  values[..min(max(count, 0), values.size)].sum()
+}
+
 // A table's first runs stand for no more values than all of them do.
 pub proof fn size_grows(runs: [Run], count: Int) {
   require 0 <= count <= runs.size
