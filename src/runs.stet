@@ -36,6 +36,11 @@ pub spec fn sum_first(values: [u32], count: Int) -> Int {
   values[..min(max(count, 0), values.size)].sum()
 }
 
+pub proof fn sum_first_grows(values: [u32], fewer: Int, more: Int) {
+  require fewer <= more
+  claim sum_first(values, fewer) <= sum_first(values, more)
+}
+
 // A table's first runs stand for no more values than all of them do.
 pub proof fn size_grows(runs: [Run], count: Int) {
   require 0 <= count <= runs.size

@@ -1,11 +1,21 @@
 // Compares the times of samples whose tracks tick at different rates.
 import ./index { TickRate, Track }
+import ./runs { expand, sum_first }
 
 // A number of seconds, as a fraction. It's never rounded, which could turn an order into a tie.
 pub data Time { ticks: u64, ticks_per_second: TickRate }
 
+// When a sample plays, according to FORMAT.md.
+pub spec fn time_of(track: Track, sample: Int) -> Time {
+  ticks = track.first_tick + sum_first(expand(track.durations.runs), sample)
+  Time { ticks: u64(ticks), ticks_per_second: track.ticks_per_second }
+}
+
 // Returns the time of a track's first sample, if it has one.
 pub fn start_of(track: Track) -> Time? {
+  claim (result is none) == (track.sizes.size == 0)
+  claim if result is some(time) { time == time_of(track, 0) }
+
   if track.sizes.size == 0 { return none }
   Time { ticks: track.first_tick, ticks_per_second: track.ticks_per_second }
 }
@@ -26,4 +36,18 @@ pub proof fn agrees_with_whole_seconds(a: Time, b: Time) {
 pub proof fn is_transitive(a: Time, b: Time, c: Time) {
   require not b.is_before(a), b.is_before(c)
   claim a.is_before(c)
+}
+
+pub proof fn is_transitive_with_ties(a: Time, b: Time, c: Time) {
+  claim if a.is_before(c) { a.is_before(b) or b.is_before(c) }
+
+  if not a.is_before(b) and a.is_before(c) { is_transitive(b, a, c) }
+}
+
+// No sample plays before an earlier one of its track.
+pub proof fn never_goes_back(track: Track, earlier: Int, later: Int) {
+  require earlier <= later
+  claim not time_of(track, later).is_before(time_of(track, earlier))
+
+  runs.sum_first_grows(expand(track.durations.runs), earlier, later)
 }
