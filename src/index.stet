@@ -58,10 +58,11 @@ pub spec fn ChunkTable.first_sample(self, chunk: Int) -> Int {
   sum_first(expand(@sample_counts.runs), chunk)
 }
 
-pub spec fn ChunkTable.start_of(self, chunk: Int) -> Int {
-  if 0 <= chunk < @narrow_offsets.size { return @narrow_offsets[chunk] }
-  @wide_offsets.get(chunk - @narrow_offsets.size) else 0
+pub spec fn ChunkTable.starts(self) -> [Int] {
+  @narrow_offsets.map(offset => Int(offset)) + @wide_offsets.map(offset => Int(offset))
 }
+
+pub spec fn ChunkTable.start_of(self, chunk: Int) -> Int { @starts().get(chunk) else 0 }
 
 pub spec fn Entry.chunk_size(self, chunk: Int) -> Int {
   @track.bytes_before(@chunks.first_sample(chunk + 1))
@@ -304,10 +305,25 @@ fn read_wide_offsets(edit fields: Cursor) -> List<u64> {
   offsets
 }
 
+pub spec fn size_of(entries: [Entry]) -> Int { 1 + entries.sum(entry => entry.size()) }
+
+pub spec fn Entry.size(self) -> Int {
+  29
+    + 8 * (@track.durations.runs.size + @track.sizes.runs.size + @chunks.sample_counts.runs.size)
+    + 4 * @chunks.narrow_offsets.size
+    + 8 * @chunks.wide_offsets.size
+}
+
 // How many bytes `encode` gives. Offsets can't be chosen until this is known.
-pub fn encoded_size(entries: [Entry]) -> Size { 1 + entries.sum(entry => entry.encoded_size()) }
+pub fn encoded_size(entries: [Entry]) -> Size {
+  claim result == size_of(entries)
+
+  1 + entries.sum(entry => entry.encoded_size())
+}
 
 fn Entry.encoded_size(self) -> Size {
+  claim result == @size()
+
   run_count = @track.durations.runs.size + @track.sizes.runs.size + @chunks.sample_counts.runs.size
   entry_fields_size
     + run_size * run_count
@@ -317,12 +333,12 @@ fn Entry.encoded_size(self) -> Size {
 
 pub fn encode(entries: Index) -> List<u8> {
   require every entry in entries { entry.is_consistent() }
-  claim if encoded_size(entries) returns size { result.size == size }
+  claim result.size == size_of(entries)
   claim result == index_bytes(entries)
 
   var body: List<u8> = [u8(entries.size)]
   for at, entry in entries {
-    invariant body.size == 1 + entries[..at].sum(done => done.encoded_size())
+    invariant body.size == 1 + entries[..at].sum(done => done.size())
     invariant body == big_endian_bytes(entries.size, 1) + entries[..at].flat_map(entry_bytes)
 
     put_entry(edit body, entry)
@@ -333,7 +349,7 @@ pub fn encode(entries: Index) -> List<u8> {
 
 fn put_entry(edit body: List<u8>, entry: Entry) {
   require entry.is_consistent()
-  claim body.size == old body.size + entry.encoded_size()
+  claim body.size == old body.size + entry.size()
   claim body == old body + entry_bytes(entry)
 
   body.push(u8(Int(entry.track.kind)))

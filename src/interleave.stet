@@ -23,6 +23,12 @@ pub spec fn samples_in(chunks: [Chunk], track: Int) -> Int {
   chunks.sum(chunk => if chunk.track == track { Int(chunk.sample_count) } else { 0 })
 }
 
+pub spec fn size_of(chunks: [Chunk]) -> Int {
+  claim result >= 0
+
+  chunks.sum(chunk => chunk.size)
+}
+
 // Whether the chunks hold each sample of each track once, and in time order.
 pub spec fn is_merge_of(chunks: [Chunk], tracks: [Track]) -> Bool {
   is_start_of_merge(chunks, tracks)
@@ -30,6 +36,10 @@ pub spec fn is_merge_of(chunks: [Chunk], tracks: [Track]) -> Bool {
 }
 
 pub spec fn is_start_of_merge(chunks: [Chunk], tracks: [Track]) -> Bool {
+  claim if result {
+    every chunk in chunks { chunk.track < tracks.size }
+  }
+
   last = chunks.last() else return true
   earlier = chunks[..chunks.size - 1]
   is_start_of_merge(earlier, tracks) and may_follow(last, earlier, tracks)

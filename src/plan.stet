@@ -1,38 +1,177 @@
 // Plans the output: its index, and the order of its chunks. The plan is made from the tracks alone,
 // so it doesn't depend on how the input was laid out, and a second run makes the same one.
+part proofs/plan
+
 import ./index { ChunkTable, Entry, Index, Track }
-import ./interleave { Chunk }
+import ./interleave { Chunk, is_merge_of, samples_in, size_of }
 import ./recording { box_header_size, signature }
-import ./widening
+import ./runs { expand }
+import ./widening { Placement }
 
 pub type Plan {
   pub readonly entries: Index,
   pub readonly chunks: List<Chunk>,
   pub readonly data_start: Size,  // Where the first chunk goes.
 }
+  claim index.is_valid(@entries)
+  claim is_merge_of(@chunks, @entries.map(entry => entry.track))
+  // The index has each chunk's number of samples, and the place where it goes.
+  claim @data_start == size_of_header(@entries)
+  claim every track, entry in @entries {
+    expand(entry.chunks.sample_counts.runs) == counts_of(@chunks, track)
+      and entry.chunks.starts() == starts_of(@chunks, track, @data_start)
+  }
+
+// The start of a file whose index comes first, according to FORMAT.md.
+pub spec fn header_bytes(entries: [Entry], data_size: Int) -> List<u8> {
+  "REEL".bytes
+    + [0, 0, 0, 1]
+    + "indx".bytes
+    + big_endian_bytes(index.index_bytes(entries).size, 8)
+    + index.index_bytes(entries)
+    + "data".bytes
+    + big_endian_bytes(max(data_size, 0), 8)
+}
+
+pub spec fn size_of_header(entries: [Entry]) -> Int { 8 + 12 + index.size_of(entries) + 12 }
+
+// The number of samples in each of a track's chunks.
+pub spec fn counts_of(chunks: [Chunk], track: Int) -> [u32] {
+  claim result.sum() == samples_in(chunks, track)
+
+  last = chunks.last() else return []
+  earlier = counts_of(chunks[..chunks.size - 1], track)
+  if last.track == track { earlier + [u32(last.sample_count)] } else { earlier }
+}
+
+// Where each of a track's chunks starts, if all the chunks are stored back to back.
+pub spec fn starts_of(chunks: [Chunk], track: Int, data_start: Int) -> [Int] {
+  claim result.size == counts_of(chunks, track).size
+
+  last = chunks.last() else return []
+  earlier = chunks[..chunks.size - 1]
+  starts = starts_of(earlier, track, data_start)
+  if last.track == track { starts + [data_start + size_of(earlier)] } else { starts }
+}
+
+pub spec fn wide_count(entries: [Entry]) -> Int {
+  entries.sum(entry => entry.chunks.wide_offsets.size)
+}
 
 pub fn Plan.new(tracks: [Track], reach: u32 = widening.narrow_reach) -> Plan {
   require tracks.size <= index.max_tracks
+  proved require every track in tracks {
+    track.durations.size == track.sizes.size and track.sizes.has_no_zero()
+  }
 
   // The tracks are carried over as they are, with each sample's size and time.
   claim result.entries.size == tracks.size
   claim every i in 0..tracks.size { result.entries[i].track == tracks[i] }
 
-  // No offset is stored wide that a narrow one could hold.
+  // An offset is stored wide exactly when a narrow one can't hold it.
   claim every entry in result.entries {
     every offset in entry.chunks.wide_offsets { offset > reach }
   }
 
+  claim every entry in result.entries {
+    every offset in entry.chunks.narrow_offsets { offset <= reach }
+  }
+
+  // No fewer would do. The index would shrink, but more chunks than that would still be out of
+  // reach.
+  claim wide_count(result.entries) <= result.chunks.size
+  claim every fewer in 0..wide_count(result.entries) {
+    every i in result.chunks.size - (fewer + 1)..result.chunks.size {
+      result.data_start - 4 * (wide_count(result.entries) - fewer) + size_of(result.chunks[..i])
+        > reach
+    }
+  }
+
   chunks = interleave.interleave(tracks)
+  var entries = without_offsets(tracks, chunks)
+  narrow_start = header_size(entries) + index.narrow_offset_size * chunks.size
+  placement = widening.place(chunks, narrow_start, reach)
+  spec wide = chunks.size - placement.narrow_count
+  prove every fewer in 0..wide {
+    every i in chunks.size - (fewer + 1)..chunks.size {
+      narrow_start + 4 * fewer + size_of(chunks[..i]) > reach
+    }
+  } by {
+    prove widening.offset_of(chunks, chunks.size - fewer - 1, narrow_start, fewer) > reach
+    size_grows(chunks, chunks.size - fewer - 1, i)
+  }
+
+  add_offsets(
+    edit entries,
+    chunks,
+    placement,
+    proof_only(narrow_start + 4 * wide),
+    proof_only(reach),
+  )
+  prove entries.map(entry => entry.track) == tracks
+  data_start = header_size(entries)
+  Plan { entries, chunks, data_start }
+}
+
+// Returns an index that has everything but its offsets.
+fn without_offsets(tracks: [Track], chunks: [Chunk]) -> List<Entry> {
+  claim result.size == tracks.size
+  claim every track, entry in result {
+    counts_samples(entry, tracks[track], counts_of(chunks, track))
+  }
+
   var entries = tracks.map(track => Entry { track, chunks: ChunkTable {} })
-  for chunk in chunks {
+  for i, chunk in chunks {
+    invariant entries.size == tracks.size
+    invariant every track, entry in entries {
+      counts_samples(entry, tracks[track], counts_of(chunks[..i], track))
+    }
+
     entries[chunk.track].chunks.sample_counts.push(chunk.sample_count)
   }
 
-  // The entries have everything but their offsets now.
-  narrow_start = header_size(entries) + index.narrow_offset_size * chunks.size
-  placement = widening.place(chunks, narrow_start, reach)
+  entries
+}
+
+fn add_offsets(
+  edit entries: List<Entry>,
+  chunks: [Chunk],
+  placement: Placement,
+  data_start: ProofOnly<Int>,
+  reach: ProofOnly<u32>,
+) {
+  proved require every entry in entries {
+    entry.chunks.narrow_offsets.is_empty() and entry.chunks.wide_offsets.is_empty()
+  }
+
+  proved require placement.offsets.size == chunks.size and placement.narrow_count <= chunks.size
+  proved require every i, offset in placement.offsets {
+    offset == data_start + size_of(chunks[..i])
+      and (i < placement.narrow_count) == (offset <= reach)
+  }
+
+  claim entries.size == old entries.size
+  claim every track, entry in entries {
+    adds_offsets(entry, (old entries)[track], starts_of(chunks, track, data_start), reach)
+  }
+
+  claim wide_count(entries) == chunks.size - placement.narrow_count
+  claim index.size_of(entries)
+    == index.size_of(old entries) + 4 * chunks.size + 4 * wide_count(entries)
+
   for i, offset in placement.offsets {
+    invariant entries.size == old entries.size
+    invariant every track, entry in entries {
+      adds_offsets(entry, (old entries)[track], starts_of(chunks[..i], track, data_start), reach)
+    }
+
+    invariant if i <= placement.narrow_count {
+      every entry in entries { entry.chunks.wide_offsets.is_empty() }
+    }
+
+    invariant wide_count(entries) == max(i - placement.narrow_count, 0)
+    invariant index.size_of(entries) == index.size_of(old entries) + 4 * i + 4 * wide_count(entries)
+
     edit table = entries[chunks[i].track].chunks
     if i < placement.narrow_count {
       table.narrow_offsets.push(u32(offset))
@@ -40,21 +179,20 @@ pub fn Plan.new(tracks: [Track], reach: u32 = widening.narrow_reach) -> Plan {
       table.wide_offsets.push(u64(offset))
     }
   }
-
-  data_start = header_size(entries)
-  if placement.offsets.first() is some(first) and first != data_start {
-    panic("the offsets were chosen for an index of another size")
-  }
-
-  Plan { entries, chunks, data_start }
 }
 
 pub fn Plan.index_end(self) -> Size { @data_start - box_header_size }
 
-pub fn Plan.data_size(self) -> Size { @chunks.sum(chunk => chunk.size) }
+pub fn Plan.data_size(self) -> Size {
+  claim result == size_of(@chunks)
+
+  @chunks.sum(chunk => chunk.size)
+}
 
 // Returns all of the output that comes before its first chunk.
 pub fn Plan.header(self) -> List<u8> {
+  claim result == header_bytes(@entries, size_of(@chunks)) and result.size == @data_start
+
   body = index.encode(@entries)
   concat([
     signature,
@@ -65,5 +203,7 @@ pub fn Plan.header(self) -> List<u8> {
 }
 
 fn header_size(entries: [Entry]) -> Size {
+  claim result == size_of_header(entries)
+
   signature.size + box_header_size + index.encoded_size(entries) + box_header_size
 }

@@ -60,6 +60,7 @@ pub fn Runs.push(edit self, value: u32, count: Count = 1) {
   require @has_room_for(count)
   claim expand(@runs) == expand(old @runs) + repeated(value, count)
   claim if (old @runs).last()?.value != value { @runs == old @runs + [Run { count, value }] }
+  claim if (old self).has_no_zero() and value > 0 { @has_no_zero() }
 
   if edit @runs.last() is some(last) and last.value == value {
     last.count += count
