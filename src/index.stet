@@ -69,6 +69,17 @@ pub spec fn Entry.chunk_size(self, chunk: Int) -> Int {
     - @track.bytes_before(@chunks.first_sample(chunk))
 }
 
+pub spec fn ChunkTable.holds(self, chunk: Int, sample: Int) -> Bool {
+  0 <= chunk < @sample_counts.size and @first_sample(chunk) <= sample < @first_sample(chunk + 1)
+}
+
+// Where a sample of this chunk starts in the file. It ends where the next one would start.
+pub spec fn Entry.sample_start(self, chunk: Int, sample: Int) -> Int {
+  @chunks.start_of(chunk)
+    + @track.bytes_before(sample)
+    - @track.bytes_before(@chunks.first_sample(chunk))
+}
+
 // Whether FORMAT.md allows the entry: it's consistent, and no sample or chunk is empty.
 pub spec fn Entry.is_valid(self) -> Bool {
   @is_consistent() and @track.sizes.has_no_zero() and @chunks.sample_counts.has_no_zero()

@@ -6,6 +6,7 @@ import ./index { ChunkTable, Entry, Index, Track }
 import ./interleave { Chunk, is_merge_of, samples_in, size_of }
 import ./recording { box_header_size, signature }
 import ./runs { expand }
+import ./timing { time_of }
 import ./widening { Placement }
 
 pub type Plan {
@@ -111,6 +112,34 @@ pub fn Plan.new(tracks: [Track], reach: u32 = widening.narrow_reach) -> Plan {
   prove entries.map(entry => entry.track) == tracks
   data_start = header_size(entries)
   Plan { entries, chunks, data_start }
+}
+
+// One sample, by its track, its chunk in that track, and its number in that track.
+pub spec data Place { track: Int, chunk: Int, sample: Int }
+
+// Going by the new index alone, no sample is stored after one that plays later.
+pub proof fn is_in_time_order(plan: Plan, a: Place, b: Place) {
+  require 0 <= a.track < plan.entries.size and plan.entries[a.track].chunks.holds(a.chunk, a.sample)
+  require 0 <= b.track < plan.entries.size and plan.entries[b.track].chunks.holds(b.chunk, b.sample)
+  require plan.entries[a.track].sample_start(a.chunk, a.sample)
+    < plan.entries[b.track].sample_start(b.chunk, b.sample)
+  claim not time_of(plan.entries[b.track].track, b.sample)
+    .is_before(time_of(plan.entries[a.track].track, a.sample))
+
+  tracks = plan.entries.map(entry => entry.track)
+  i = position_of(plan.chunks, a.track, a.chunk)
+  j = position_of(plan.chunks, b.track, b.chunk)
+  is_in_its_chunk(plan, a, i)
+  is_in_its_chunk(plan, b, j)
+  if i < j {
+    later_chunks_play_later(plan.chunks, tracks, i, a.sample, j, b.sample)
+  } else if i > j {
+    size_grows(plan.chunks, j + 1, i)
+  } else if a.sample <= b.sample {
+    timing.never_goes_back(tracks[a.track], a.sample, b.sample)
+  } else {
+    runs.sum_first_grows(expand(tracks[a.track].sizes.runs), b.sample, a.sample)
+  }
 }
 
 // Returns an index that has everything but its offsets.

@@ -21,3 +21,108 @@ proof fn size_grows(chunks: [Chunk], fewer: Int, more: Int) {
   require 0 <= fewer <= more <= chunks.size
   claim size_of(chunks[..fewer]) <= size_of(chunks[..more])
 }
+
+// Where a track's chunk is among all the chunks.
+spec fn position_of(chunks: [Chunk], track: Int, chunk: Int) -> Int {
+  claim if 0 <= chunk < counts_of(chunks, track).size {
+    0 <= result < chunks.size
+      and chunks[result].track == track
+      and counts_of(chunks[..result], track).size == chunk
+  }
+
+  if chunks.is_empty() { return 0 }
+  earlier = chunks[..chunks.size - 1]
+  if chunk < counts_of(earlier, track).size {
+    position_of(earlier, track, chunk)
+  } else {
+    earlier.size
+  }
+}
+
+proof fn first_chunks_come_first(chunks: [Chunk], count: Int, track: Int, data_start: Int) {
+  require 0 <= count <= chunks.size
+  claim counts_of(chunks[..count], track).is_prefix_of(counts_of(chunks, track))
+  claim starts_of(chunks[..count], track, data_start)
+    .is_prefix_of(starts_of(chunks, track, data_start))
+
+  if count < chunks.size {
+    first_chunks_come_first(chunks[..chunks.size - 1], count, track, data_start)
+  }
+}
+
+proof fn each_may_follow(chunks: [Chunk], tracks: [Track], i: Int) {
+  require interleave.is_start_of_merge(chunks, tracks), 0 <= i < chunks.size
+  claim interleave.may_follow(chunks[i], chunks[..i], tracks)
+
+  if i < chunks.size - 1 { each_may_follow(chunks[..chunks.size - 1], tracks, i) }
+}
+
+// The index describes the plan's `i`th chunk, which is its track's chunk number `chunk`.
+proof fn is_indexed(plan: Plan, i: Int, track: Int, chunk: Int) {
+  require 0 <= i < plan.chunks.size,
+    plan.chunks[i].track == track,
+    chunk == counts_of(plan.chunks[..i], track).size
+  claim track < plan.entries.size and chunk < plan.entries[track].chunks.sample_counts.size
+  claim plan.entries[track].chunks.start_of(chunk) == plan.data_start + size_of(plan.chunks[..i])
+  claim plan.entries[track].chunks.first_sample(chunk) == samples_in(plan.chunks[..i], track)
+  claim plan.entries[track].chunks.first_sample(chunk + 1)
+    == samples_in(plan.chunks[..i + 1], track)
+  claim plan.entries[track].chunk_size(chunk) == plan.chunks[i].size
+
+  first_chunks_come_first(plan.chunks, i + 1, track, plan.data_start)
+  each_may_follow(plan.chunks, plan.entries.map(entry => entry.track), i)
+  counts = counts_of(plan.chunks, track)
+  prove counts[..chunk + 1] == counts_of(plan.chunks[..i + 1], track)
+  prove counts[..chunk] == counts_of(plan.chunks[..i], track)
+}
+
+proof fn is_in_its_chunk(plan: Plan, place: Place, i: Int) {
+  require 0 <= place.track < plan.entries.size
+    and plan.entries[place.track].chunks.holds(place.chunk, place.sample)
+  require i == position_of(plan.chunks, place.track, place.chunk)
+  claim 0 <= i < plan.chunks.size and plan.chunks[i].track == place.track
+  claim place.chunk == counts_of(plan.chunks[..i], place.track).size
+  claim samples_in(plan.chunks[..i], place.track)
+    <= place.sample
+    < samples_in(plan.chunks[..i + 1], place.track)
+  claim size_of(plan.chunks[..i])
+    <= plan.entries[place.track].sample_start(place.chunk, place.sample) - plan.data_start
+    <= size_of(plan.chunks[..i + 1])
+
+  entry = plan.entries[place.track]
+  is_indexed(plan, i, place.track, place.chunk)
+  runs.sum_first_grows(
+    expand(entry.track.sizes.runs),
+    entry.chunks.first_sample(place.chunk),
+    place.sample,
+  )
+  runs.sum_first_grows(
+    expand(entry.track.sizes.runs),
+    place.sample,
+    entry.chunks.first_sample(place.chunk + 1),
+  )
+}
+
+proof fn later_chunks_play_later(chunks: [Chunk], tracks: [Track], i: Int, a: Int, j: Int, b: Int) {
+  require interleave.is_start_of_merge(chunks, tracks), 0 <= i < j < chunks.size
+  require a < samples_in(chunks[..i + 1], chunks[i].track),
+    b >= samples_in(chunks[..j], chunks[j].track)
+  decreases j
+  claim not time_of(tracks[chunks[j].track], b).is_before(time_of(tracks[chunks[i].track], a))
+
+  // From `a` to the last sample before chunk j, from there to that chunk's first, and on to `b`.
+  last = samples_in(chunks[..j], chunks[j - 1].track) - 1
+  first = samples_in(chunks[..j], chunks[j].track)
+  if i == j - 1 {
+    timing.never_goes_back(tracks[chunks[i].track], a, last)
+  } else {
+    later_chunks_play_later(chunks, tracks, i, a, j - 1, last)
+  }
+
+  each_may_follow(chunks, tracks, j)
+  timing.never_goes_back(tracks[chunks[j].track], first, b)
+  time_a = time_of(tracks[chunks[i].track], a)
+  first_time = time_of(tracks[chunks[j].track], first)
+  timing.is_transitive_with_ties(first_time, time_of(tracks[chunks[j - 1].track], last), time_a)
+  timing.is_transitive_with_ties(time_of(tracks[chunks[j].track], b), first_time, time_a)
+}
