@@ -73,11 +73,15 @@ pub spec fn ChunkTable.holds(self, chunk: Int, sample: Int) -> Bool {
   0 <= chunk < @sample_counts.size and @first_sample(chunk) <= sample < @first_sample(chunk + 1)
 }
 
-// Where a sample of this chunk starts in the file. It ends where the next one would start.
+// Where a sample of this chunk starts in the file.
 pub spec fn Entry.sample_start(self, chunk: Int, sample: Int) -> Int {
   @chunks.start_of(chunk)
     + @track.bytes_before(sample)
     - @track.bytes_before(@chunks.first_sample(chunk))
+}
+
+pub spec fn Entry.sample_end(self, chunk: Int, sample: Int) -> Int {
+  @sample_start(chunk, sample + 1)
 }
 
 // Whether FORMAT.md allows the entry: it's consistent, and no sample or chunk is empty.

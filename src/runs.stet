@@ -41,6 +41,11 @@ pub proof fn sum_first_grows(values: [u32], fewer: Int, more: Int) {
   claim sum_first(values, fewer) <= sum_first(values, more)
 }
 
+pub proof fn values_are_positive(runs: [Run]) {
+  require every run in runs { run.value > 0 }
+  claim every value in expand(runs) { value > 0 }
+}
+
 // A table's first runs stand for no more values than all of them do.
 pub proof fn size_grows(runs: [Run], count: Int) {
   require 0 <= count <= runs.size
@@ -92,6 +97,13 @@ proof fn expand_from_front(runs: [Run]) {
   claim expand(runs) == expand_rest(runs, 0)
 
   if runs.size > 1 { expand_from_front(runs[..runs.size - 1]) }
+}
+
+pub proof fn first_run_comes_first(runs: [Run]) {
+  require runs.size > 0
+  claim expand(runs) == repeated(runs[0].value, runs[0].count) + expand(runs[1..])
+
+  expand_from_front(runs)
 }
 
 pub fn Runs.reader(self) -> Reader {
