@@ -3,8 +3,11 @@
 // Interleaved chunks are tiny, so reading each by itself would take a system call for every few
 // hundred bytes. Instead, a piece's parts are sorted by where they are in the input, and neighbors
 // are read together. That's usually one read for each track, and no byte is ever read twice.
+part proofs/pieces
+
 import ./interleave { Chunk }
 import ./recording { Span }
+import ./transcript { Transcript }
 
 pub const piece_size: PieceSize = 256 << 10
 
@@ -19,31 +22,87 @@ type Source {
   used: Size = 0,  // How many bytes of the first chunk have been.
 }
 
+// The offset of each byte in these spans, in order.
+pub spec fn offsets_in(spans: [Span]) -> [Int] {
+  first = spans.first() else return []
+  range_list(first.start, first.end) + offsets_in(spans[1..])
+}
+
+// How many of a track's bytes the chunks hold.
+pub spec fn bytes_in(chunks: [Chunk], track: Int) -> Int {
+  claim result >= 0
+
+  chunks.sum(chunk => if chunk.track == track { chunk.size } else { 0 })
+}
+
+// Where in the input each byte of the output's chunks comes from. A chunk has its track's next
+// bytes.
+pub spec fn origins_of(order: [Chunk], sources: [List<Span>]) -> [Int] {
+  last = order.last() else return []
+  earlier = order[..order.size - 1]
+  offsets = offsets_in(sources.get(last.track) else [])
+  start = min(bytes_in(earlier, last.track), offsets.size)
+  origins_of(earlier, sources) + offsets[start..min(start + last.size, offsets.size)]
+}
+
+pub spec fn byte_at(file: [u8], offset: Int) -> u8 { file.get(offset) else 0 }
+
+pub spec fn bytes_at(file: [u8], offsets: [Int]) -> [u8] {
+  offsets.map(offset => byte_at(file, offset))
+}
+
 // `sources` has each track's chunks in the input, and `order` has the chunks of the output.
 pub fn copy_samples<E>(
   sources: [List<Span>],
   order: [Chunk],
   max_piece_size: PieceSize,
+  edit transcript: Transcript,
   read_at: fn(Size, edit [u8]) fails E,
   write: fn([u8]) fails E,
 ) {
-  var unread = sources.map(chunks => Source { chunks })
-  var piece = Piece.new(max_piece_size)
-  for chunk in order {
-    var left = chunk.size
-    while left > 0 {
-      from = unread[chunk.track].next(min(left, piece.room()))
-      piece.add(from)
-      left -= from.size()
-      if piece.room() == 0 { piece.flush(read_at, write) }
+  claim every file: List<u8> {
+    if succeeds and transcript.agrees_with(file) {
+      transcript.written == old transcript.written + bytes_at(file, origins_of(order, sources))
     }
   }
 
-  if piece.size > 0 { piece.flush(read_at, write) }
+  claim if succeeds { origins_of(order, sources).size == interleave.size_of(order) }
+  claim before Transcript.read(_, _, into, _) { into.size <= max_piece_size }
+  claim before Transcript.write(_, bytes, _) { bytes.size <= max_piece_size }
+
+  var unread = sources.map(chunks => Source { chunks })
+  var piece = Piece.new(max_piece_size)
+  for i, chunk in order {
+    invariant unread.size == sources.size and piece.output.size == max_piece_size
+    invariant every track in 0..sources.size {
+      has_used(unread[track], sources[track], bytes_in(order[..i], track))
+    }
+
+    invariant origins_of(order[..i], sources).size == interleave.size_of(order[..i])
+    invariant every file: List<u8> {
+      if transcript.agrees_with(file) {
+        piece.after(transcript.written, file)
+          == old transcript.written + bytes_at(file, origins_of(order[..i], sources))
+      }
+    }
+
+    edit source = unread[chunk.track]
+    spec offsets = source.unread()
+    spec start = bytes_in(order[..i], chunk.track)
+    piece.copy_next(chunk.size, edit source, edit transcript, read_at, write)
+    prove has_used(source, sources[chunk.track], start + chunk.size)
+    prove origins_of(order[..i + 1], sources)
+      == origins_of(order[..i], sources) + offsets[..chunk.size]
+  }
+
+  if piece.size > 0 { piece.flush(edit transcript, read_at, write) }
 }
 
 // Takes the track's next bytes, stopping early at the end of an input chunk.
 fn Source.next(edit self, max_size: Size) -> Span {
+  claim result.end - result.start <= max_size
+  claim (old self).unread() == range_list(result.start, result.end) + @unread()
+
   chunk = @chunks.first() else panic("the plan has more bytes than the track")
   start = chunk.start + @used
   end = min(start + max_size, chunk.end)
@@ -57,7 +116,11 @@ type Piece {
   size: Size = 0,  // The total size of the parts.
   input: List<u8>,
   output: List<u8>,
+  origins: ProofOnly<List<Int>> = proof_only([]),  // Where each of its bytes is in the input.
 }
+  claim @origins.size == @size and @input.size == @output.size
+  claim every part in @parts { part.fits(@origins) }
+  claim every at in 0..@size { is_filled(@parts, at) }
 
 fn Piece.new(capacity: PieceSize) -> Piece {
   Piece { input: List.filled(capacity, u8(0)), output: List.filled(capacity, u8(0)) }
@@ -66,33 +129,136 @@ fn Piece.new(capacity: PieceSize) -> Piece {
 fn Piece.room(self) -> Size { @output.size - @size }
 
 fn Piece.add(edit self, from: Span) {
+  claim @origins == old @origins + range_list(from.start, from.end)
+
   @parts.push(Part { from, to: @size })
   @size += from.size()
+  @origins = proof_only(@origins + range_list(from.start, from.end))
+}
+
+// Adds a source's next `count` bytes, and flushes the piece whenever it's full.
+fn Piece.copy_next<E>(
+  edit self,
+  count: Size,
+  edit source: Source,
+  edit transcript: Transcript,
+  read_at: fn(Size, edit [u8]) fails E,
+  write: fn([u8]) fails E,
+) {
+  claim if succeeds {
+    @output.size == old @output.size
+      and count <= (old source).unread().size
+      and source.unread() == (old source).unread()[count..]
+  }
+
+  claim every file: List<u8> {
+    if succeeds and transcript.agrees_with(file) {
+      (old transcript).agrees_with(file)
+        and @after(transcript.written, file)
+          == (old self).after(old transcript.written, file)
+            + bytes_at(file, (old source).unread()[..count])
+    }
+  }
+
+  spec offsets = source.unread()
+  var left = count
+  while left > 0 {
+    invariant 0 <= left <= count and @output.size == old @output.size
+    invariant count - left <= offsets.size and source.unread() == offsets[count - left..]
+    invariant every file: List<u8> {
+      if transcript.agrees_with(file) {
+        (old transcript).agrees_with(file)
+          and @after(transcript.written, file)
+            == (old self).after(old transcript.written, file)
+              + bytes_at(file, offsets[..count - left])
+      }
+    }
+
+    from = source.next(min(left, @room()))
+    prove offsets[..count - left + from.end - from.start]
+      == offsets[..count - left] + range_list(from.start, from.end)
+    @add(from)
+    left -= from.size()
+    if @room() == 0 { @flush(edit transcript, read_at, write) }
+  }
 }
 
 // Reads the parts, writes them out in the order that they were added, and empties the piece.
-fn Piece.flush<E>(edit self, read_at: fn(Size, edit [u8]) fails E, write: fn([u8]) fails E) {
+fn Piece.flush<E>(
+  edit self,
+  edit transcript: Transcript,
+  read_at: fn(Size, edit [u8]) fails E,
+  write: fn([u8]) fails E,
+) {
+  claim if succeeds { @origins.is_empty() and @output.size == old @output.size }
+  claim every file: List<u8> {
+    if succeeds and transcript.agrees_with(file) {
+      (old transcript).agrees_with(file)
+        and transcript.written == old transcript.written + bytes_at(file, old @origins)
+    }
+  }
+
   @parts.sort_by_int(part => part.from.start)
   var done = 0
   while done < @parts.size {
-    parts = leading_neighbors(@parts[done..])
-    start = parts[0].from.start
-    read_at(start, edit @input[..parts[parts.size - 1].from.end - start])
-    for part in parts {
-      bytes = @input[part.from.start - start..part.from.end - start]
-      @output[part.to..part.to + bytes.size].copy_from(bytes)
+    invariant 0 <= done <= @parts.size and transcript.written == old transcript.written
+    invariant every file: List<u8> {
+      if transcript.agrees_with(file) {
+        (old transcript).agrees_with(file) and every at in 0..@size {
+          if is_filled(@parts[..done], at) { @output.get(at) == byte_at(file, @origins[at]) }
+        }
+      }
     }
 
+    parts = leading_neighbors(@parts[done..])
+    start = parts[0].from.start
+    edit bytes = @input[..parts[parts.size - 1].from.end - start]
+    transcript.read(start, edit bytes, read_at)
+    scatter(bytes, start, parts, edit @output, @origins)
     done += parts.size
   }
 
-  write(@output[..@size])
+  transcript.write(@output[..@size], write)
   @parts.clear()
   @size = 0
+  @origins = proof_only([])
+}
+
+// Moves each part to its place in the output, from the bytes that were read at `start`.
+fn scatter(
+  bytes: [u8],
+  start: Size,
+  parts: [Part],
+  edit output: [u8],
+  origins: ProofOnly<List<Int>>,
+) {
+  proved require every part in parts { part.fits(origins) }
+  claim every at in 0..origins.size {
+    if is_filled(parts, at) {
+      at < output.size and bytes.get(origins[at] - start) == output[at]
+    } else {
+      output.get(at) == (old output).get(at)
+    }
+  }
+
+  for i, part in parts {
+    invariant every at in 0..origins.size {
+      if is_filled(parts[..i], at) {
+        at < output.size and bytes.get(origins[at] - start) == output[at]
+      } else {
+        output.get(at) == (old output).get(at)
+      }
+    }
+
+    from = bytes[part.from.start - start..part.from.end - start]
+    output[part.to..part.to + from.size].copy_from(from)
+  }
 }
 
 // Returns the first part, and those that follow it in the input without a gap.
 fn leading_neighbors(parts: [Part]) -> [Part] {
+  claim result.size <= parts.size and result == parts[..result.size]
+
   var count = 1
   while count < parts.size and parts[count].from.start == parts[count - 1].from.end { count += 1 }
   parts[..count]

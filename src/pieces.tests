@@ -5,11 +5,12 @@ data Copied { reads: List<Text>, writes: List<Text> }
 // Copies two tracks, "abcdef" and "XYZ", taking two bytes and one byte in turn.
 fn copied(file: Str, sources: [List<Span>], max_piece_size: PieceSize) -> Copied {
   order = List.filled_by(6, i => Chunk { track: u8(i % 2), sample_count: 1, size: 2 - i % 2 })
-  var reads = List<Text>(), writes = List<Text>()
+  var reads = List<Text>(), writes = List<Text>(), transcript = Transcript.new()
   copy_samples(
     sources,
     order,
     max_piece_size,
+    edit transcript,
     (at, edit into) => {
       plain.read_at(file, at, edit into)
       reads.push(into.utf8_lossy())

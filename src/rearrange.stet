@@ -3,6 +3,7 @@ import ./pieces
 import ./plan { Plan }
 import ./playback
 import ./recording
+import ./transcript { Transcript }
 import ./widening
 
 // The command always uses the defaults. Tests shrink them, so that small files reach every case.
@@ -30,8 +31,16 @@ pub fn rearrange<E>(
 ) -> Report {
   input = recording.open(file_size, read_at)
   output = Plan(input.tracks(), limits.narrow_reach)
-  write(output.header())
-  pieces.copy_samples(input.chunks, output.chunks, limits.piece_size, read_at, write)
+  var transcript = Transcript.new()
+  transcript.write(output.header(), write)
+  pieces.copy_samples(
+    input.chunks,
+    output.chunks,
+    limits.piece_size,
+    edit transcript,
+    read_at,
+    write,
+  )
 
   Report {
     before: Startup {
