@@ -1,8 +1,13 @@
 // The whole job, from one recording to another. It uses no ports.
-import ./pieces
-import ./plan { Plan }
-import ./playback
-import ./recording
+part proofs/rearrange
+
+import ./index { Entry, Track }
+import ./interleave { Chunk, samples_in, size_of }
+import ./pieces { bytes_in, offsets_in, origins_of }
+import ./plan { Place, Plan }
+import ./playback { can_start }
+import ./recording { Recording, Span }
+import ./runs { expand }
 import ./transcript { Transcript }
 import ./widening
 
@@ -30,30 +35,100 @@ pub fn rearrange<E>(
   limits: Limits = Limits {},
 ) -> Report {
   input = recording.open(file_size, read_at)
-  output = Plan(input.tracks(), limits.narrow_reach)
+  job = Job(input, limits.narrow_reach)
+  _ = job.write_output(limits.piece_size, read_at, write)
+  job.report(file_size)
+}
+
+type Job { input: Recording, output: Plan }
+  // The output has the input's tracks, with each sample's size and time.
+  claim @output.entries.size == @input.entries.size
+  claim every i, entry in @output.entries { entry.track == @input.entries[i].track }
+
+fn Job.new(take input: Recording, narrow_reach: u32) -> Job {
+  output = Plan(input.tracks(), narrow_reach)
+  Job { input, output }
+}
+
+// Whether each sample has the same bytes in both files, where each one's index says that it is.
+spec fn has_same_samples(a: [u8], a_entry: Entry, b: [u8], b_entry: Entry) -> Bool {
+  every a_chunk in 0..a_entry.chunks.sample_counts.size {
+    every b_chunk in 0..b_entry.chunks.sample_counts.size {
+      every sample in 0..a_entry.track.sizes.size {
+        if a_entry.chunks.holds(a_chunk, sample) and b_entry.chunks.holds(b_chunk, sample) {
+          sample_in(a, a_entry, a_chunk, sample) is some(bytes)
+            and sample_in(b, b_entry, b_chunk, sample) == bytes
+        }
+      }
+    }
+  }
+}
+
+spec fn sample_in(file: [u8], entry: Entry, chunk: Int, sample: Int) -> [u8]? {
+  start = entry.sample_start(chunk, sample)
+  end = entry.sample_end(chunk, sample)
+  if 0 <= start <= end <= file.size { file[start..end] } else { none }
+}
+
+fn Job.write_output<E>(
+  self,
+  piece_size: pieces.PieceSize,
+  read_at: fn(Size, edit [u8]) fails E,
+  write: fn([u8]) fails E,
+) -> Transcript {
+  // Whatever file the reads came from, the output is the new index and then a data box with the
+  // same samples.
+  claim every file: List<u8> {
+    if succeeds and result.agrees_with(file) and @input.data_body.end <= file.size {
+      result.written.starts_with(plan.header_bytes(@output.entries, size_of(@output.chunks)))
+        and result.written.size == @output.data_start + size_of(@output.chunks)
+        and every i, entry in @output.entries {
+          has_same_samples(result.written, entry, file, @input.entries[i])
+        }
+    }
+  }
+
   var transcript = Transcript.new()
-  transcript.write(output.header(), write)
-  pieces.copy_samples(
-    input.chunks,
-    output.chunks,
-    limits.piece_size,
-    edit transcript,
-    read_at,
-    write,
-  )
+  header = @output.header()
+  transcript.write(header, write)
+  pieces.copy_samples(@input.chunks, @output.chunks, piece_size, edit transcript, read_at, write)
+  prove every file: List<u8> {
+    if transcript.agrees_with(file) and @input.data_body.end <= file.size {
+      every i, entry in @output.entries {
+        has_same_samples(transcript.written, entry, file, @input.entries[i])
+      }
+    }
+  } by {
+    keeps_samples(self, file, transcript.written)
+  }
+
+  transcript
+}
+
+fn Job.report(self, file_size: Size) -> Report {
+  claim result.before.is_right_for(@input.entries, @input.index_body.end)
+  claim result.after.is_right_for(@output.entries, 8 + 12 + index.size_of(@output.entries))
+  claim result.before.file_size == file_size
+    and result.after.file_size == @output.data_start + size_of(@output.chunks)
+  claim result.wide_offsets == plan.wide_count(@output.entries)
 
   Report {
     before: Startup {
-      bytes_needed: playback.bytes_needed(input.entries, input.index_body.end),
+      bytes_needed: playback.bytes_needed(@input.entries, @input.index_body.end),
       file_size,
     },
     after: Startup {
-      bytes_needed: playback.bytes_needed(output.entries, output.index_end()),
-      file_size: output.data_start + output.data_size(),
+      bytes_needed: playback.bytes_needed(@output.entries, @output.index_end()),
+      file_size: @output.data_start + @output.data_size(),
     },
-    wide_offsets: output.entries.sum(entry => entry.chunks.wide_offsets.size),
-    unused_bytes: input.data_body.size() - output.data_size(),
+    wide_offsets: @output.entries.sum(entry => entry.chunks.wide_offsets.size),
+    unused_bytes: @input.data_body.size() - @output.data_size(),
   }
+}
+
+spec fn Startup.is_right_for(self, entries: [Entry], index_end: Int) -> Bool {
+  can_start(entries, index_end, @bytes_needed)
+    and not can_start(entries, index_end, @bytes_needed - 1)
 }
 
 pub fn Report.lines(self) -> List<Text> {

@@ -23,7 +23,7 @@ proof fn size_grows(chunks: [Chunk], fewer: Int, more: Int) {
 }
 
 // Where a track's chunk is among all the chunks.
-spec fn position_of(chunks: [Chunk], track: Int, chunk: Int) -> Int {
+pub spec fn position_of(chunks: [Chunk], track: Int, chunk: Int) -> Int {
   claim if 0 <= chunk < counts_of(chunks, track).size {
     0 <= result < chunks.size
       and chunks[result].track == track
@@ -50,7 +50,7 @@ proof fn first_chunks_come_first(chunks: [Chunk], count: Int, track: Int, data_s
   }
 }
 
-proof fn each_may_follow(chunks: [Chunk], tracks: [Track], i: Int) {
+pub proof fn each_may_follow(chunks: [Chunk], tracks: [Track], i: Int) {
   require interleave.is_start_of_merge(chunks, tracks), 0 <= i < chunks.size
   claim interleave.may_follow(chunks[i], chunks[..i], tracks)
 
@@ -58,7 +58,7 @@ proof fn each_may_follow(chunks: [Chunk], tracks: [Track], i: Int) {
 }
 
 // The index describes the plan's `i`th chunk, which is its track's chunk number `chunk`.
-proof fn is_indexed(plan: Plan, i: Int, track: Int, chunk: Int) {
+pub proof fn is_indexed(plan: Plan, i: Int, track: Int, chunk: Int) {
   require 0 <= i < plan.chunks.size,
     plan.chunks[i].track == track,
     chunk == counts_of(plan.chunks[..i], track).size
@@ -76,7 +76,7 @@ proof fn is_indexed(plan: Plan, i: Int, track: Int, chunk: Int) {
   prove counts[..chunk] == counts_of(plan.chunks[..i], track)
 }
 
-proof fn is_in_its_chunk(plan: Plan, place: Place, i: Int) {
+pub proof fn is_in_its_chunk(plan: Plan, place: Place, i: Int) {
   require 0 <= place.track < plan.entries.size
     and plan.entries[place.track].chunks.holds(place.chunk, place.sample)
   require i == position_of(plan.chunks, place.track, place.chunk)
