@@ -7,6 +7,9 @@ import sockets
 import ./damage { Damage }
 import ./rearrange { Report, rearrange }
 
+// The only way that a file is changed is by a save, which replaces all of it or nothing.
+claim never uses files except [files.read, io.save_or_print]
+
 // Moves a recording's index to the front, and interleaves its tracks by time.
 data Options {
   input: cli.File,         // the recording to read

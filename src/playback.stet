@@ -110,7 +110,7 @@ fn opening_count(track: Track) -> u32 {
 
 // Returns the offset by which a track's first `count` samples have all arrived.
 fn end_of_samples(entry: Entry, count: u32) -> Size {
-  proved require entry.is_valid()
+  proved require entry.is_valid() and count <= entry.track.sizes.size
   claim every downloaded: Size {
     has_first(entry, count, entry.chunks.sample_counts.size, downloaded) == (result <= downloaded)
   }

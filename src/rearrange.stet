@@ -34,6 +34,8 @@ pub fn rearrange<E>(
   write: fn([u8]) fails E,
   limits: Limits = Limits {},
 ) -> Report {
+  claim if recording.open failed _ { Transcript.write never called }
+
   input = recording.open(file_size, read_at)
   job = Job(input, limits.narrow_reach)
   _ = job.write_output(limits.piece_size, read_at, write)

@@ -55,6 +55,8 @@ pub fn box_header(tag: Str, body_size: Size) -> List<u8> {
 
 // `read_at` fills a buffer from an offset in the file. It's never asked for bytes past `file_size`.
 pub fn open<E>(file_size: Size, read_at: fn(Size, edit [u8]) fails E) -> Recording {
+  claim never panics
+
   (index_body, data_body) = find_boxes(file_size, read_at)
   entries = read_index(index_body, first_index_read, read_at)
   chunks = entries.map(entry => locate_chunks(entry, data_body))

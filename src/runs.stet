@@ -119,22 +119,25 @@ pub fn Reader.is_at_end(self) -> Bool {
   @rest.is_empty()
 }
 
-// Returns the next value. There has to be one.
 pub fn Reader.next(edit self) -> u32 {
+  proved require not @unread().is_empty()
+  claim never panics
   claim (old self).unread() == [result] + @unread()
 
   @next_run(1).value
 }
 
-// Returns the sum of the next `count` values, a run at a time. There have to be that many.
+// Returns the sum of the next `count` values, a run at a time.
 pub fn Reader.sum_next(edit self, count: u32) -> u64 {
-  claim count <= (old self).unread().size
+  proved require count <= @unread().size
+  claim never panics
   claim result == (old self).unread()[..count].sum() and @unread() == (old self).unread()[count..]
 
   spec values = @unread()
   var sum = u64(0), left = count
   while left > 0 {
     invariant sum == values[..count - left].sum() and @unread() == values[count - left..]
+    invariant left <= count and sum <= (count - left) * max_size
 
     run = @next_run(left)
     sum += u64(run.count) * run.value
@@ -146,6 +149,8 @@ pub fn Reader.sum_next(edit self, count: u32) -> u64 {
 
 // Reads the rest of the current run, or its next `max_count` values if that's fewer.
 fn Reader.next_run(edit self, max_count: Count) -> Run {
+  proved require not @unread().is_empty()
+  claim never panics
   claim result.count <= max_count
   claim (old self).unread() == repeated(result.value, result.count) + @unread()
 
