@@ -37,7 +37,7 @@ fn any_track(edit rng: Rng) -> Track {
 }
 
 // Cuts the tracks into chunks anywhere, and stores those in any order, sometimes with gaps. Any
-// number of a track's offsets are wide, and either box comes first.
+// number of a track's offsets are wide, runs may be split, and either box comes first.
 fn any_layout(tracks: [Track], edit rng: Rng) -> Generated {
   var chunks = List.filled(tracks.size, List<Chunk>()), contents = List<(Int, Int, List<u8>)>()
   for number, track in tracks {
@@ -52,8 +52,9 @@ fn any_layout(tracks: [Track], edit rng: Rng) -> Generated {
     }
   }
 
+  longest_run = 1 + rng.below(8)
   index_is_first = rng.below(2) == 0
-  data_start = 20 + if index_is_first { index_box(tracks, chunks).size } else { 0 }
+  data_start = 20 + if index_is_first { index_box(tracks, chunks, longest_run).size } else { 0 }
   rng.shuffle(edit contents)
   var data = List<u8>(), unused_bytes = 0
   for (track, chunk, bytes) in contents {
@@ -65,7 +66,7 @@ fn any_layout(tracks: [Track], edit rng: Rng) -> Generated {
     }
   }
 
-  var boxes: List<List<u8>> = [box("data", data), index_box(tracks, chunks)]
+  var boxes: List<List<u8>> = [box("data", data), index_box(tracks, chunks, longest_run)]
   if index_is_first { boxes.reverse() }
   file = file_of(boxes)
   index_end = if index_is_first { data_start - 12 } else { file.size }

@@ -23,16 +23,20 @@ pub fn file_of(boxes: [List<u8>]) -> List<u8> {
   concat(["REEL", u32(1).be_bytes(), boxes.flat_map(bytes => bytes)])
 }
 
-// `chunks` has a list for each track.
-pub fn index_box(tracks: [Track], chunks: [List<Chunk>]) -> List<u8> {
+// `chunks` has a list for each track. A run that's longer than `longest_run` is split.
+pub fn index_box(
+  tracks: [Track],
+  chunks: [List<Chunk>],
+  longest_run: Int = 0xffff_ffff,
+) -> List<u8> {
   var body: List<u8> = [u8(tracks.size)]
   for number, track in tracks {
     body.push(track.kind)
     body.put_be32(u32(track.ticks_per_second))
     body.put_be32(u32(track.first_tick))
-    body.extend(runs_of(track.samples.map(sample => sample.duration)))
-    body.extend(runs_of(track.samples.map(sample => sample.bytes.size)))
-    body.extend(runs_of(chunks[number].map(chunk => chunk.sample_count)))
+    body.extend(runs_of(track.samples.map(sample => sample.duration), longest_run))
+    body.extend(runs_of(track.samples.map(sample => sample.bytes.size), longest_run))
+    body.extend(runs_of(chunks[number].map(chunk => chunk.sample_count), longest_run))
 
     narrow = chunks[number].filter(chunk => not chunk.is_wide)
     body.put_be32(u32(narrow.size))
@@ -46,8 +50,12 @@ pub fn index_box(tracks: [Track], chunks: [List<Chunk>]) -> List<u8> {
   box("indx", body)
 }
 
-fn runs_of(values: [Int]) -> List<u8> {
-  runs = values.chunks_by(value => value)
+fn runs_of(values: [Int], longest_run: Int) -> List<u8> {
+  var runs = List<List<Int>>()
+  for same in values.chunks_by(value => value) {
+    for run in same.chunks(longest_run) { runs.push(run) }
+  }
+
   var bytes = copy u32(runs.size).be_bytes()[..]
   for run in runs {
     bytes.put_be32(u32(run.size))
