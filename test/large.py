@@ -48,12 +48,13 @@ def mark(track_number, sample_number):
     return struct.pack(">I", (track_number + 1) << 24 | sample_number)
 
 
-def write_upload(path, tracks):
-    """Writes one track after another, and then the index."""
+def write_upload(path, tracks, gap=0):
+    """Writes one track after another, each after `gap` unused bytes, and then the index."""
     with open(path, "wb") as file:
-        file.write(SIGNATURE + box_header(b"data", sum(sum(track.sizes) for track in tracks)))
+        file.write(SIGNATURE + box_header(b"data", sum(gap + sum(track.sizes) for track in tracks)))
         chunks = []
         for track_number, track in enumerate(tracks):
+            file.seek(gap, os.SEEK_CUR)
             chunks.append([Chunk(len(track.sizes), file.tell())])
             for number, size in enumerate(track.sizes):
                 file.write(mark(track_number, number))
@@ -136,6 +137,19 @@ def widening():
     assert "wide offsets: 10\n" in check_output("huge", near_four_gib(1))
 
 
+def input_with_wide_offsets():
+    """The second track is past 4 GiB in the input, and both are within reach in the output."""
+    tracks = [Track(0, 1, 1, [10, 20]), Track(1, 1, 1, [30, 40])]
+    write_upload("gaps", tracks, gap=3 * 2**30)
+    input_size = os.path.getsize("gaps")
+    header_size = len(expected_header(tracks, in_time_order(tracks)))
+    assert check_output("gaps", tracks).splitlines() == [
+        f"before: playback starts after {input_size} of {input_size} bytes",
+        f"after:  playback starts after {header_size + 10 + 30} of {header_size + 100} bytes",
+        f"unused bytes left out: {6 * 2**30}",
+    ]
+
+
 def start_saving_huge():
     """Returns a run that has begun to write its temporary file in the folder named saved."""
     near_four_gib(0)
@@ -171,4 +185,5 @@ def growing_input():
 long_episode()
 growing_input()
 widening()
+input_with_wide_offsets()
 interruptions()
