@@ -93,6 +93,17 @@ pub spec fn is_valid(entries: [Entry]) -> Bool {
   every entry in entries { entry.is_valid() }
 }
 
+// Each sample is in a chunk, so a claim about the samples of every chunk leaves none out.
+pub proof fn has_a_chunk(entry: Entry, sample: Int) {
+  require entry.is_valid(), 0 <= sample < entry.track.sizes.size
+  claim any chunk in 0..entry.chunks.sample_counts.size { entry.chunks.holds(chunk, sample) }
+
+  prove every count in 0..=entry.chunks.sample_counts.size {
+    entry.chunks.first_sample(count) <= sample
+      or any chunk in 0..count { entry.chunks.holds(chunk, sample) }
+  }
+}
+
 // The bytes that FORMAT.md gives an index, and each of its parts. A part's writer claims to append
 // those. Its reader claims that if they come next, it returns the same value and moves past them.
 pub spec fn index_bytes(entries: [Entry]) -> List<u8> {
