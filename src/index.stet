@@ -364,7 +364,6 @@ pub fn encode(entries: Index) -> List<u8> {
 
   var body: List<u8> = [u8(entries.size)]
   for at, entry in entries {
-    invariant body.size == 1 + entries[..at].sum(done => done.size())
     invariant body == big_endian_bytes(entries.size, 1) + entries[..at].flat_map(entry_bytes)
 
     put_entry(edit body, entry)

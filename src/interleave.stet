@@ -124,7 +124,6 @@ fn drop_first(edit queue: Heap<Waiting>) {
     (old queue).items().has(waiting) and waiting.track != (old queue).items()[0].track
   }
 
-  proof is_an_order(queue.items())
   queue.pop(goes_first)
 }
 
@@ -146,9 +145,7 @@ fn delay_first(edit queue: Heap<Waiting>, delayed: Waiting) {
   }
 
   spec items = queue.items()
-  prove every i in 1..items.size { items[i].track != delayed.track } by {
-    is_queued_twice(items, i)
-  }
+  prove every i in 1..items.size { items[i].track != delayed.track }
 
   proof is_an_order(items.with_item_at(0, delayed))
   queue.replace_first(delayed, goes_first)

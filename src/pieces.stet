@@ -73,12 +73,10 @@ pub fn copy_samples<E>(
   var unread = sources.map(chunks => Source { chunks })
   var piece = Piece.new(max_piece_size)
   for i, chunk in order {
-    invariant unread.size == sources.size and piece.output.size == max_piece_size
     invariant every track in 0..sources.size {
       has_used(unread[track], sources[track], bytes_in(order[..i], track))
     }
 
-    invariant origins_of(order[..i], sources).size == interleave.size_of(order[..i])
     invariant every file: List<u8> {
       if transcript.agrees_with(file) {
         piece.after(transcript.written, file)
@@ -88,9 +86,7 @@ pub fn copy_samples<E>(
 
     edit source = unread[chunk.track]
     spec offsets = source.unread()
-    spec start = bytes_in(order[..i], chunk.track)
     piece.copy_next(chunk.size, edit source, edit transcript, read_at, write)
-    prove has_used(source, sources[chunk.track], start + chunk.size)
     prove origins_of(order[..i + 1], sources)
       == origins_of(order[..i], sources) + offsets[..chunk.size]
   }
@@ -241,15 +237,7 @@ fn scatter(
     }
   }
 
-  for i, part in parts {
-    invariant every at in 0..origins.size {
-      if is_filled(parts[..i], at) {
-        at < output.size and bytes.get(origins[at] - start) == output[at]
-      } else {
-        output.get(at) == (old output).get(at)
-      }
-    }
-
+  for part in parts {
     from = bytes[part.from.start - start..part.from.end - start]
     output[part.to..part.to + from.size].copy_from(from)
   }

@@ -93,14 +93,6 @@ pub fn Plan.new(tracks: [Track], reach: u32 = widening.narrow_reach) -> Plan {
   narrow_start = header_size(entries) + index.narrow_offset_size * chunks.size
   placement = widening.place(chunks, narrow_start, reach)
   spec wide = chunks.size - placement.narrow_count
-  prove every fewer in 0..wide {
-    every i in chunks.size - (fewer + 1)..chunks.size {
-      narrow_start + 4 * fewer + size_of(chunks[..i]) > reach
-    }
-  } by {
-    prove widening.offset_of(chunks, chunks.size - fewer - 1, narrow_start, fewer) > reach
-    size_grows(chunks, chunks.size - fewer - 1, i)
-  }
 
   add_offsets(
     edit entries,
@@ -109,7 +101,6 @@ pub fn Plan.new(tracks: [Track], reach: u32 = widening.narrow_reach) -> Plan {
     proof_only(narrow_start + 4 * wide),
     proof_only(reach),
   )
-  prove entries.map(entry => entry.track) == tracks
   data_start = header_size(entries)
   Plan { entries, chunks, data_start }
 }
@@ -151,7 +142,6 @@ fn without_offsets(tracks: [Track], chunks: [Chunk]) -> List<Entry> {
 
   var entries = tracks.map(track => Entry { track, chunks: ChunkTable {} })
   for i, chunk in chunks {
-    invariant entries.size == tracks.size
     invariant every track, entry in entries {
       counts_samples(entry, tracks[track], counts_of(chunks[..i], track))
     }

@@ -35,16 +35,7 @@ pub fn bytes_needed(entries: [Entry], index_end: Size) -> Size {
   claim can_start(entries, index_end, result) and not can_start(entries, index_end, result - 1)
 
   var needed = index_end
-  for i, entry in entries {
-    invariant needed >= index_end
-    invariant every downloaded: Size {
-      (needed <= downloaded)
-        == (index_end <= downloaded
-          and every done in entries[..i] { has_earliest(done, entries, downloaded) })
-    }
-
-    needed = max(needed, end_of_earliest(entry, entries))
-  }
+  for entry in entries { needed = max(needed, end_of_earliest(entry, entries)) }
 
   needed
 }
@@ -58,10 +49,7 @@ fn end_of_earliest(entry: Entry, entries: [Entry]) -> Size {
   }
 
   start = timing.start_of(entry.track) else return 0
-  if not starts_first(start, entries) {
-    proof has_none_due(entry, entries)
-    return 0
-  }
+  if not starts_first(start, entries) { return 0 }
 
   count = opening_count(entry.track)
   prove every downloaded: Size {
@@ -77,17 +65,9 @@ fn end_of_earliest(entry: Entry, entries: [Entry]) -> Size {
 fn starts_first(time: Time, entries: [Entry]) -> Bool {
   claim result == is_earliest(time, entries)
 
-  for i, entry in entries {
-    invariant is_earliest(time, entries[..i])
-
+  for entry in entries {
     start = timing.start_of(entry.track) else continue
     if start.is_before(time) { return false }
-    prove every sample in 0..entry.track.sizes.size {
-      not time_of(entry.track, sample).is_before(time)
-    } by {
-      timing.never_goes_back(entry.track, 0, sample)
-      timing.is_transitive_with_ties(time_of(entry.track, sample), start, time)
-    }
   }
 
   true
@@ -104,7 +84,6 @@ fn opening_count(track: Track) -> u32 {
   proof runs.first_run_comes_first(track.durations.runs)
   if first.value > 0 { return 1 }
   if first.count == track.sizes.size { return first.count }
-  proof runs.first_run_comes_first(track.durations.runs[1..])
   first.count + 1
 }
 
@@ -118,7 +97,6 @@ fn end_of_samples(entry: Entry, count: u32) -> Size {
   var sample_counts = entry.chunks.sample_counts.reader(), sizes = entry.track.sizes.reader()
   var end = u64(0), left = count, chunk = 0
   while left > 0 {
-    invariant 0 <= chunk <= entry.chunks.sample_counts.size
     invariant sample_counts.unread() == expand(entry.chunks.sample_counts.runs)[chunk..]
     invariant count - left == min(count, entry.chunks.first_sample(chunk))
     invariant count - left <= entry.track.sizes.size

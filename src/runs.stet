@@ -102,8 +102,6 @@ proof fn expand_from_front(runs: [Run]) {
 pub proof fn first_run_comes_first(runs: [Run]) {
   require runs.size > 0
   claim expand(runs) == repeated(runs[0].value, runs[0].count) + expand(runs[1..])
-
-  expand_from_front(runs)
 }
 
 pub fn Runs.reader(self) -> Reader {

@@ -40,14 +40,10 @@ pub proof fn is_transitive(a: Time, b: Time, c: Time) {
 
 pub proof fn is_transitive_with_ties(a: Time, b: Time, c: Time) {
   claim if a.is_before(c) { a.is_before(b) or b.is_before(c) }
-
-  if not a.is_before(b) and a.is_before(c) { is_transitive(b, a, c) }
 }
 
 // No sample plays before an earlier one of its track.
 pub proof fn never_goes_back(track: Track, earlier: Int, later: Int) {
   require earlier <= later
   claim not time_of(track, later).is_before(time_of(track, earlier))
-
-  runs.sum_first_grows(expand(track.durations.runs), earlier, later)
 }

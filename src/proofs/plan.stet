@@ -71,9 +71,6 @@ pub proof fn is_indexed(plan: Plan, i: Int, track: Int, chunk: Int) {
 
   first_chunks_come_first(plan.chunks, i + 1, track, plan.data_start)
   each_may_follow(plan.chunks, plan.entries.map(entry => entry.track), i)
-  counts = counts_of(plan.chunks, track)
-  prove counts[..chunk + 1] == counts_of(plan.chunks[..i + 1], track)
-  prove counts[..chunk] == counts_of(plan.chunks[..i], track)
 }
 
 pub proof fn is_in_its_chunk(plan: Plan, place: Place, i: Int) {
@@ -121,6 +118,8 @@ proof fn later_chunks_play_later(chunks: [Chunk], tracks: [Track], i: Int, a: In
 
   each_may_follow(chunks, tracks, j)
   timing.never_goes_back(tracks[chunks[j].track], first, b)
+
+  // None of those three steps goes back in time, so together they don't.
   time_a = time_of(tracks[chunks[i].track], a)
   first_time = time_of(tracks[chunks[j].track], first)
   timing.is_transitive_with_ties(first_time, time_of(tracks[chunks[j - 1].track], last), time_a)

@@ -22,37 +22,6 @@ proof fn last_sample_ends_last(entry: Entry, count: Int, chunk: Int, downloaded:
 
   claim has_first_in(entry, count, chunk, downloaded)
     == (entry.sample_end(chunk, last) <= downloaded)
-
-  prove every sample in 0..last {
-    entry.sample_end(chunk, sample) <= entry.sample_end(chunk, last)
-  } by {
-    runs.sum_first_grows(expand(entry.track.sizes.runs), sample + 1, last + 1)
-  }
-}
-
-// A sample is due first if its track's first one is, and no time passes between them.
-proof fn is_due_with_first(entry: Entry, entries: [Entry], sample: Int) {
-  require entries.has(entry), 0 <= sample < entry.track.sizes.size
-  claim is_earliest(time_of(entry.track, sample), entries)
-    == (is_earliest(time_of(entry.track, 0), entries)
-      and sum_first(expand(entry.track.durations.runs), sample) == 0)
-
-  if sum_first(expand(entry.track.durations.runs), sample) > 0 {
-    prove time_of(entry.track, 0).is_before(time_of(entry.track, sample))
-  } else {
-    prove time_of(entry.track, 0) == time_of(entry.track, sample)
-  }
-}
-
-proof fn has_none_due(entry: Entry, entries: [Entry]) {
-  require entry.is_valid(), entries.has(entry), not is_earliest(time_of(entry.track, 0), entries)
-  claim every downloaded: Size { has_earliest(entry, entries, downloaded) }
-
-  prove every sample in 0..entry.track.sizes.size {
-    not is_earliest(time_of(entry.track, sample), entries)
-  } by {
-    is_due_with_first(entry, entries, sample)
-  }
 }
 
 proof fn has_opening_due(entry: Entry, entries: [Entry], count: Int, downloaded: Int) {
@@ -68,11 +37,6 @@ proof fn has_opening_due(entry: Entry, entries: [Entry], count: Int, downloaded:
   prove every sample in 0..entry.track.sizes.size {
     is_earliest(time_of(entry.track, sample), entries) == (sample < count)
   } by {
-    is_due_with_first(entry, entries, sample)
-    if sample < count {
-      runs.sum_first_grows(durations, sample, count - 1)
-    } else {
-      runs.sum_first_grows(durations, count, sample)
-    }
+    if sample < count { runs.sum_first_grows(durations, sample, count - 1) }
   }
 }

@@ -54,14 +54,10 @@ proof fn keeps_sample(job: Job, file: [u8], output: [u8], place: Place, source_c
   sample_is_in_source(job.input.chunks[place.track], source, source_chunk, place.sample)
   span = job.input.chunks[place.track][source_chunk]
   prove span.start <= source_start and source_start + size <= span.end <= file.size
-  prove origins[start - job.output.data_start..start - job.output.data_start + size]
-    == range_list(source_start, source_start + size)
   prove every i in 0..size { output[start + i] == file[source_start + i] } by {
     prove origins[start - job.output.data_start + i] == source_start + i
     prove output[job.output.data_start..][start - job.output.data_start + i] == output[start + i]
   }
-
-  prove output[start..start + size] == file[source_start..source_start + size]
 }
 
 proof fn is_inside_chunk(entry: Entry, chunk: Int, sample: Int) {
@@ -72,8 +68,6 @@ proof fn is_inside_chunk(entry: Entry, chunk: Int, sample: Int) {
   claim entry.sample_end(chunk, sample) <= entry.chunks.start_of(chunk) + entry.chunk_size(chunk)
 
   sizes = expand(entry.track.sizes.runs)
-  runs.sum_first_grows(sizes, entry.chunks.first_sample(chunk), sample)
-  runs.sum_first_grows(sizes, sample, sample + 1)
   runs.sum_first_grows(sizes, sample + 1, entry.chunks.first_sample(chunk + 1))
 }
 
@@ -82,22 +76,6 @@ spec fn is_shared(list: [Int], at: Int, other: [Int], other_at: Int, size: Int) 
   0 <= at <= at + size <= list.size
     and 0 <= other_at <= other_at + size <= other.size
     and list[at..at + size] == other[other_at..other_at + size]
-}
-
-proof fn part_is_shared(
-  list: [Int],
-  at: Int,
-  other: [Int],
-  other_at: Int,
-  size: Int,
-  skip: Int,
-  part_size: Int,
-) {
-  require is_shared(list, at, other, other_at, size), 0 <= skip <= skip + part_size <= size
-  claim is_shared(list, at + skip, other, other_at + skip, part_size)
-
-  prove list[at..at + size][skip..skip + part_size]
-    == other[other_at..other_at + size][skip..skip + part_size]
 }
 
 // The output's side: a sample's place gets the track's bytes that belong to that sample.
@@ -124,15 +102,6 @@ proof fn sample_is_copied(job: Job, place: Place) {
   runs.values_are_positive(entry.track.sizes.runs)
   prove entry.track.bytes_before(place.sample + 1) > entry.track.bytes_before(place.sample)
   chunk_is_copied(order, job.input.chunks, i)
-  part_is_shared(
-    origins_of(order, job.input.chunks),
-    size_of(order[..i]),
-    offsets_in(job.input.chunks[place.track]),
-    bytes_in(order[..i], place.track),
-    order[i].size,
-    entry.sample_start(place.chunk, place.sample) - entry.chunks.start_of(place.chunk),
-    entry.track.bytes_before(place.sample + 1) - entry.track.bytes_before(place.sample),
-  )
 }
 
 proof fn bytes_follow_samples(order: [Chunk], tracks: [Track], count: Int, track: Int) {
@@ -184,16 +153,6 @@ proof fn sample_is_in_source(spans: [Span], entry: Entry, chunk: Int, sample: In
   is_inside_chunk(entry, chunk, sample)
   spans_follow_samples(spans, entry, chunk)
   span_is_in_offsets(spans, chunk)
-  span = spans[chunk]
-  part_is_shared(
-    offsets_in(spans),
-    total_size(spans[..chunk]),
-    range_list(span.start, span.end),
-    0,
-    span.end - span.start,
-    entry.sample_start(chunk, sample) - span.start,
-    end - start,
-  )
 }
 
 spec fn total_size(spans: [Span]) -> Int { spans.sum(span => span.end - span.start) }
