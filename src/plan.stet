@@ -78,8 +78,7 @@ pub fn Plan.new(tracks: [Track], reach: u32 = widening.narrow_reach) -> Plan {
     every offset in entry.chunks.narrow_offsets { offset <= reach }
   }
 
-  // No fewer would do. The index would shrink, but more chunks than that would still be out of
-  // reach.
+  // No fewer would do. The index would shrink, but too many chunks would still be out of reach.
   claim wide_count(result.entries) <= result.chunks.size
   claim every fewer in 0..wide_count(result.entries) {
     every i in result.chunks.size - (fewer + 1)..result.chunks.size {
@@ -92,15 +91,8 @@ pub fn Plan.new(tracks: [Track], reach: u32 = widening.narrow_reach) -> Plan {
   var entries = without_offsets(tracks, chunks)
   narrow_start = header_size(entries) + index.narrow_offset_size * chunks.size
   placement = widening.place(chunks, narrow_start, reach)
-  spec wide = chunks.size - placement.narrow_count
-
-  add_offsets(
-    edit entries,
-    chunks,
-    placement,
-    proof_only(narrow_start + 4 * wide),
-    proof_only(reach),
-  )
+  spec grown_start = narrow_start + 4 * (chunks.size - placement.narrow_count)
+  add_offsets(edit entries, chunks, placement, proof_only(grown_start), proof_only(reach))
   data_start = header_size(entries)
   Plan { entries, chunks, data_start }
 }
