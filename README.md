@@ -17,26 +17,49 @@ Samples are copied in pieces of 256 KiB, and the old and new indexes are held in
 of 5 GB, with 830,000 samples in three hours, took 57 MB, and no longer than a plain copy of it.
 
 ## What's proved
-- Given the chunks' sizes and the index's size with narrow offsets, the chunks are placed back to
-  back after the grown index, and an offset is wide exactly when a narrow one can't reach. With any
-  fewer wide offsets, a narrow one would be out of reach.
-- The new index has each track's kind, tick rate, first tick, durations and sizes as they were read,
-  and it's written in exactly as many bytes as were worked out for it.
-- A run-length table gives back the values that were put in it, and has no two runs that could be
-  joined.
-- No bytes can crash the index's decoder, short of running out of memory. In an index that it
-  accepts, each track's tables agree on how many samples and chunks there are.
+The proofs start from the input's index as it was decoded, and end with the bytes that are handed to
+the save. Except where it says that nothing crashes, each is about the runs that finish.
 
-Every run checks that the first offset is where the data really starts, and that each narrow offset
-fits in its 32 bits.
+- **Samples are kept.** If the input doesn't change while it's read, each sample has the same bytes
+  where the new index says it is as where the old index said it was. The new index has the same
+  tracks, with the same kinds, times and sizes, so no sample is lost or added.
+- **The index comes first.** The output is the signature, the index in FORMAT.md's bytes, and a data
+  box with the chunks back to back. Those index bytes are decoded as the same index again.
+- **Samples are in time order.** Going by the new index, none is stored after one that plays later.
+- **Few offsets are wide.** In the new index, an offset is wide exactly when a narrow one can't
+  reach, counting the index's own size. With any fewer wide offsets, a narrow one would be out of
+  reach.
+- **The bytes needed are exact,** both before and after. They hold the index and every sample that's
+  due at the earliest time, and one byte fewer wouldn't. The report's count of wide offsets and its
+  size for the output are right too.
+- **No file crashes the opening,** short of running out of memory. If it's accepted, each track's
+  tables agree, no sample or chunk is empty, and the chunks are inside the data box and share no
+  byte. If it's refused, none of the output is written.
+- **Samples are copied in pieces.** No read or write of them is larger than a piece.
+- **Only a save changes a file.** The program has no other way to write one.
+
+The proofs see the reads and writes that go through src/transcript.stet. All of the copy's do, and
+the header's write, but only tests would notice one that was added beside it.
 
 ## What's only tested
-- That each sample's bytes arrive where the new index says, that the samples are in time order, that
-  the index's bytes follow FORMAT.md, and that the report is right. These are compared with a slow,
-  plain version on generated recordings, and the built program's output is checked across 4 GiB.
-- That a second run changes nothing.
-- That valid recordings are accepted, and damaged ones are refused with a reason. There's no
-  checksum, so damage inside a sample is copied as it is.
-- That no read or write of samples is larger than a piece.
+Most of these are compared with a slow, plain writer and reader of the format, on generated
+recordings.
+
+- That the boxes are found and the index is read from the right place, and that an index whose runs
+  aren't joined is decoded rightly.
+- That valid recordings are accepted and copied to the end without a crash, and that those which
+  break FORMAT.md in other ways are refused with a reason. There's no checksum, so damage inside a
+  sample is copied as it is.
+- That a second run changes nothing, that ties go to the lower track, and that neighboring samples
+  of a track share a chunk.
+- The count of unused bytes, and the report's wording.
+- That a narrow offset reaches 4 GiB. The proofs hold for any reach, and test/large.py runs the
+  built program on both sides of the real one.
+- That the samples are never all in memory. test/memory.py checks that the built program stays under
+  48 MiB on recordings of 384 MiB. Nothing limits the indexes' memory, which grows with the number
+  of chunks: 2 million of them took about 200 MB.
 - That a kill, a power cut, a failing disk or a second run at the same time leaves the old file or
   the new one, and that an input which changes during the run is refused.
+
+Sums and indexes that aren't proved to be in range are checked as the program runs, and stop it if
+they aren't.
