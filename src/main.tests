@@ -1,7 +1,8 @@
 // These tests run the real main on a simulated machine.
+import tasks
 import server/scenarios {
-  CommandResult, check_all_or_nothing, check_concurrent, read_file_bytes, run_command,
-  set_disk_fault, start_command, write_file,
+  CommandResult, check_all_or_nothing, check_concurrent, main_host, read_file_bytes, remove_file,
+  run_command, set_disk_fault, start_command, write_file,
 }
 import ./plain { Chunk, Track, box, file_of, index_box, track_of }
 
@@ -107,4 +108,25 @@ test "whatever fails, the output is the old file or the new one" with scenarios 
 test "two commands at once act as if one ran after the other" (first: Command, second: Command)
     with scenarios {
   with_tool(() => check_concurrent(first.arguments, second.arguments))
+}
+
+// Returns what a save has written so far, if one is going on.
+fn temporary_file() -> List<u8>? {
+  main_host().edit_disk(disk => {
+    name = disk.files.keys().first_where(path => path.starts_with(".")) else return none
+    copy disk.files[name]
+  })
+}
+
+test "an upload that arrives during a run in place isn't lost" with scenarios {
+  with_tool(() => {
+    set_disk_fault(:slow(1s))
+    process = start_command("in in")
+    while temporary_file() is none { _ = tasks.sleep(100ms) }
+
+    remove_file("in")
+    write_file("in", episode)
+    expect process.wait_for_exit(1m) == 2
+    expect read_file_bytes("in") == episode
+  })
 }
