@@ -1,4 +1,6 @@
 // These tests run the real main on a simulated machine.
+import file_details
+import sim
 import tasks
 import server/scenarios {
   CommandResult, check_all_or_nothing, check_concurrent, main_host, read_file_bytes, remove_file,
@@ -128,5 +130,56 @@ test "an upload that arrives during a run in place isn't lost" with scenarios {
     write_file("in", episode)
     expect process.wait_for_exit(1m) == 2
     expect read_file_bytes("in") == episode
+  })
+}
+
+type Meddling = replace | rewrite | append | remove
+
+// Changes the file named in, as another program might.
+fn meddle(how: Meddling) {
+  _ = tasks.sleep(1s)  // So that the file gets a later time.
+  match how {
+    :replace => {
+      remove_file("in")
+      write_file("in", episode)
+    }
+    :rewrite => write_file("in", upload().replace("PIC", "pic"))
+    :append => write_file("in", upload() + "more".bytes)
+    :remove => remove_file("in")
+  }
+}
+
+// The most file operations that a run in place makes.
+const max_operations = 60
+
+test "a run in place doesn't undo what another program does meanwhile" with scenarios {
+  arguments = each("in in", "in link", "link ./in")
+  how = each(Meddling.all)
+  operation = each(1..=max_operations)
+  with_tool(() => {
+    main_host().run_function(() => file_details.make_symlink("in", "link"))
+    (result, meddled) = sim.pause_at_file_operation(
+      operation,
+      1m,
+      () => run_command(arguments),
+      _ => {
+        // No system call replaces a file only if it's unchanged, so the last steps have to be let
+        // off.
+        is_late = plain.rearranged(tracks()) == (temporary_file() else read_file_bytes("in"))
+        meddle(how)
+        (is_late, read_file_bytes("in"))
+      },
+    )
+
+    (is_late, theirs) = meddled else return
+    expect operation < max_operations
+    if result.exit_code != 0 {
+      expect read_file_bytes("in") == theirs and temporary_file() is none
+    } else if not is_late {
+      // The change came before the run had looked, so it's their recording that was rearranged.
+      expect theirs is some(file)
+        and plain.parse(file) is some(parsed)
+        and read_file_bytes("in") == plain.rearranged(parsed.tracks)
+    }
   })
 }
