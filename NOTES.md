@@ -25,5 +25,7 @@ SPEC.md is a short brief. These are the readings that the program follows.
 - Bytes of the data box that belong to no sample are left out, and the report counts them.
 - A recording without samples needs only its index before it can play.
 - The input has to be a regular file, since its index may be at the end.
+- A run in place fails, and leaves the file alone, if that has been changed, replaced or removed
+  meanwhile, even by another run. It looks just before its rename, and can miss a change in between.
 - Ctrl-C removes the output's hidden temporary file. A kill or a crash can leave it behind.
 - On standard output, a failure while copying leaves a partial recording, and a nonzero exit code.

@@ -2,13 +2,20 @@
 //
 // Connects the rearranging to files, and turns its failures into messages and exit codes.
 import cli
+import file_changes { Writer, save_by_writer }
 import io
 import sockets
 import ./damage { Damage }
 import ./rearrange { Report, rearrange }
 
 // The only way that a file is changed is by a save, which replaces all of it or nothing.
-claim never uses files except [files.read, io.save_or_print]
+claim never uses files except [
+  files.read,
+  io.save_or_print,
+  save_by_writer,
+  Writer.add,
+  Writer.sync,
+]
 
 // Moves a recording's index to the front, and interleaves its tracks by time.
 data Options {
@@ -20,18 +27,46 @@ Options is cli.Cli { input as "INPUT", output as "OUTPUT" }
 
 // A file is only replaced once all of the output is on disk, so the output may be the input.
 fn rearrange_file(input: Path, output: Path?) -> Report {
+  // This is asked first, since the name may lead to a newer file by the time that the input is
+  // open.
+  is_in_place = output is some(path) and io.is_same_file(input, path)
   file = io.open(input)
-  if file.stat().kind is not :file { fail file.error(:not_file) }
+  opened = file.stat()
+  if opened.kind is not :file { fail file.error(:not_file) }
 
   var report: Report? = none
-  io.save_or_print(output, write => {
-    // This is inside the save, so that a recording that's still being written isn't saved.
-    report = file.fail_if_changed(() => {
-      rearrange(file.size(), (at, edit into) => read_exactly(file, at, edit into), write)
-    })
-  })
+  if is_in_place and output is some(path) {
+    replace_if_unchanged(path, opened, write => { report = rearrange_open_file(file, write) })
+  } else {
+    io.save_or_print(output, write => { report = rearrange_open_file(file, write) })
+  }
 
   report else panic("a save that succeeds has called its closure")
+}
+
+// This is called inside the save, so that a recording that's still being written isn't saved.
+fn rearrange_open_file(file: io.File, write: fn([u8]) fails io.Error) -> Report {
+  file.fail_if_changed(() => {
+    rearrange(file.size(), (at, edit into) => read_exactly(file, at, edit into), write)
+  })
+}
+
+// Saves over a file, unless it has been changed, replaced or removed since it was `seen`.
+fn replace_if_unchanged<E>(
+  path: Path,
+  seen: io.Stat,
+  fill: fn(fn([u8]) fails io.Error) fails E | io.Error,
+) {
+  claim if succeeds { last io.stat(path) returned now and now == seen }
+
+  // Flushing a large file takes seconds, so the look comes after that, just before the rename.
+  claim before io.stat(_) { Writer.sync returned _ }
+
+  save_by_writer(path, (edit writer) => {
+    fill(bytes => writer.add(bytes))
+    writer.sync()
+    if io.stat(path) != seen { fail io.error(path, :changed) }
+  })
 }
 
 fn read_exactly(file: io.File, at: Size, edit into: [u8]) {

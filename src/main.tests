@@ -109,7 +109,9 @@ test "whatever fails, the output is the old file or the new one" with scenarios 
 
 test "two commands at once act as if one ran after the other" (first: Command, second: Command)
     with scenarios {
-  with_tool(() => check_concurrent(first.arguments, second.arguments))
+  // Of two runs in place, the one that finishes later finds that its input was replaced.
+  busy: List<Text> = if first == :in_place and second == :in_place { ["has changed"] } else { [] }
+  with_tool(() => check_concurrent(first.arguments, second.arguments, busy: busy))
 }
 
 // Returns what a save has written so far, if one is going on.
