@@ -42,5 +42,9 @@ expect_exit 2 "$PROGRAM" . new
 # The failures left no output, and no temporary file.
 [ "$(LC_ALL=C ls -Am)" = 'err, expected, in, out, pipe, text' ]
 
+# Printing into the input would damage it.
+expect_exit 2 sh -c '"$PROGRAM" in - >> in'
+cmp expected in
+
 expect_exit 0 "$PROGRAM" --help
 expect_text out usage
