@@ -42,9 +42,17 @@ expect_exit 2 "$PROGRAM" . new
 # The failures left no output, and no temporary file.
 [ "$(LC_ALL=C ls -Am)" = 'err, expected, in, out, pipe, text' ]
 
-# Printing into the input would damage it.
-expect_exit 2 sh -c '"$PROGRAM" in - >> in'
-cmp expected in
+# Printing into the input would damage it, however the stream and the file are named.
+ln in hard
+ln -s in soft
+for stream in '- 1' '/dev/stdout 1' '/dev/fd/1 1' '/dev/fd/3 3'; do
+  for redirect in '>>' '<>'; do
+    for name in in hard soft; do
+      expect_exit 2 sh -c "\"\$PROGRAM\" $name $stream$redirect in"
+      cmp expected in
+    done
+  done
+done
 
 expect_exit 0 "$PROGRAM" --help
 expect_text out usage
