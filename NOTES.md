@@ -28,4 +28,5 @@ SPEC.md is a short brief. These are the readings that the program follows.
 - A run in place fails, and leaves the file alone, if that has been changed, replaced or removed
   meanwhile, even by another run. It looks just before its rename, and can miss a change in between.
 - Ctrl-C removes the output's hidden temporary file. A kill or a crash can leave it behind.
+- Standard output may not be redirected to the input. That's refused before anything is written.
 - On standard output, a failure while copying leaves a partial recording, and a nonzero exit code.

@@ -25,17 +25,21 @@ data Options {
 
 Options is cli.Cli { input as "INPUT", output as "OUTPUT" }
 
+// Standard output was redirected to the input, which would be overwritten or added to as it's read.
+data PrintsIntoInput {}
+
 // A file is only replaced once all of the output is on disk, so the output may be the input.
 fn rearrange_file(input: Path, output: Path?) -> Report {
   // This is asked first, since the name may lead to a newer file by the time that the input is
   // open.
-  is_in_place = output is some(path) and io.is_same_file(input, path)
+  is_in_place = io.is_same_file(input, output else "/dev/stdout")
   file = io.open(input)
   opened = file.stat()
   if opened.kind is not :file { fail file.error(:not_file) }
 
   var report: Report? = none
-  if is_in_place and output is some(path) {
+  if is_in_place {
+    path = output else fail PrintsIntoInput {}
     replace_if_unchanged(path, opened, write => { report = rearrange_open_file(file, write) })
   } else {
     io.save_or_print(output, write => { report = rearrange_open_file(file, write) })
@@ -77,6 +81,8 @@ fn run(options: Options) -> u8 {
   report = rearrange_file(options.input.path(), options.output.path()) catch failure {
     return match failure {
       Damage(damage) => io.report(1, "index-to-front: {options.input}: {damage.message}")
+      PrintsIntoInput(_) =>
+        io.report(2, "index-to-front: {options.input}: it's also standard output")
       io.Error(error) => io.report(2, "index-to-front: {error}")
     }
   }
