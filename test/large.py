@@ -172,6 +172,26 @@ def interruptions():
     assert b"changed" in process.stderr.read()
 
 
+def interruption_while_planning():
+    """A day of uncompressed sound has so many samples that putting them in order takes a while."""
+    count = 48_000 * 24 * 3600
+    body = struct.pack(">BBII", 1, 0, 48_000, 0)
+    for run in [(count, 1), (count, 1), (1, count)]:
+        body += struct.pack(">III", 1, *run)
+    body += struct.pack(">III", 1, 20, 0)
+    with open("day", "wb") as file:
+        file.write(SIGNATURE + box_header(b"data", count))
+        file.seek(count, os.SEEK_CUR)
+        file.write(box_header(b"indx", len(body)) + body)
+
+    os.mkdir("planned")
+    process = start("day", "planned/out")
+    time.sleep(0.5)
+    process.send_signal(signal.SIGTERM)
+    assert process.wait() == -signal.SIGTERM
+    assert os.listdir("planned") == [], process.stderr.read()
+
+
 def growing_input():
     """The run can't finish while its output isn't being read, so the input grows under it."""
     process = start("episode", "-")
@@ -187,3 +207,4 @@ growing_input()
 widening()
 input_with_wide_offsets()
 interruptions()
+interruption_while_planning()
