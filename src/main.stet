@@ -6,6 +6,7 @@ import file_changes { Writer, save_by_writer }
 import io
 import sockets
 import ./damage { Damage }
+import ./plan { Plan }
 import ./rearrange { Report, rearrange }
 
 // The only way that a file is changed is by a save, which replaces all of it or nothing.
@@ -16,6 +17,12 @@ claim never uses files except [
   Writer.add,
   Writer.sync,
 ]
+
+// Decoding and planning may take long, and can't be canceled. So until they're done, a signal has
+// to end the program at once, and there mustn't be a temporary file for it to leave behind.
+claim before sockets.until_signal(_, _, _) { Plan.new returned _ }
+claim before io.save_or_print(_, _) { Plan.new returned _ }
+claim before save_by_writer(_, _, _) { Plan.new returned _ }
 
 // Moves a recording's index to the front, and interleaves its tracks by time.
 data Options {
