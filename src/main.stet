@@ -7,7 +7,7 @@ import io
 import sockets
 import ./damage { Damage }
 import ./plan { Plan }
-import ./rearrange { Report, rearrange }
+import ./rearrange { Job, Report }
 
 // The only way that a file is changed is by a save, which replaces all of it or nothing.
 claim never uses files except [
@@ -43,23 +43,29 @@ fn rearrange_file(input: Path, output: Path?) -> Report {
   file = io.open(input)
   opened = file.stat()
   if opened.kind is not :file { fail file.error(:not_file) }
+  if is_in_place and output is none { fail PrintsIntoInput {} }
 
-  var report: Report? = none
-  if is_in_place {
-    path = output else fail PrintsIntoInput {}
-    replace_if_unchanged(path, opened, write => { report = rearrange_open_file(file, write) })
-  } else {
-    io.save_or_print(output, write => { report = rearrange_open_file(file, write) })
-  }
+  size = file.size()
+  job = rearrange.prepare(size, (at, edit into) => read_exactly(file, at, edit into))
+  report = job.report(size)
 
-  report else panic("a save that succeeds has called its closure")
+  // A signal cancels the save, so that it removes its temporary file, which may be huge.
+  (_, received) = sockets.until_signal([:int, :term, :hup], 5s, () => {
+    if is_in_place and output is some(path) {
+      replace_if_unchanged(path, opened, write => copy_from(file, opened, job, write))
+    } else {
+      io.save_or_print(output, write => copy_from(file, opened, job, write))
+    }
+  })
+
+  if received is some(signal) { Signals.exit_with_signal(signal) }
+  report
 }
 
 // This is called inside the save, so that a recording that's still being written isn't saved.
-fn rearrange_open_file(file: io.File, write: fn([u8]) fails io.Error) -> Report {
-  file.fail_if_changed(() => {
-    rearrange(file.size(), (at, edit into) => read_exactly(file, at, edit into), write)
-  })
+fn copy_from(file: io.File, opened: io.Stat, job: Job, write: fn([u8]) fails io.Error) {
+  _ = job.write_output((at, edit into) => read_exactly(file, at, edit into), write)
+  if file.stat() != opened { fail file.error(:changed) }
 }
 
 // Saves over a file, unless it has been changed, replaced or removed since it was `seen`.
@@ -84,7 +90,8 @@ fn read_exactly(file: io.File, at: Size, edit into: [u8]) {
   if file.read_at(at, edit into) < into.size { fail file.error(:changed) }
 }
 
-fn run(options: Options) -> u8 {
+fn main() -> u8 {
+  options = cli.read<Options>("index-to-front") catch e { return cli.report(e) }
   report = rearrange_file(options.input.path(), options.output.path()) catch failure {
     return match failure {
       Damage(damage) => io.report(1, "index-to-front: {options.input}: {damage.message}")
@@ -97,13 +104,4 @@ fn run(options: Options) -> u8 {
   // Standard output may be carrying the recording.
   for line in report.lines() { io.print_error(line) }
   0
-}
-
-fn main() -> u8 {
-  options = cli.read<Options>("index-to-front") catch e { return cli.report(e) }
-
-  // A signal cancels the work, so that the save removes its temporary file, which may be huge.
-  (exit_code, received) = sockets.until_signal([:int, :term, :hup], 5s, () => run(options))
-  if received is some(signal) { Signals.exit_with_signal(signal) }
-  exit_code
 }

@@ -11,12 +11,6 @@ import ./runs { expand }
 import ./transcript { Transcript }
 import ./widening
 
-// The command always uses the defaults. Tests shrink them, so that small files reach every case.
-pub data Limits {
-  narrow_reach: u32 = widening.narrow_reach,
-  piece_size: pieces.PieceSize = pieces.piece_size,
-}
-
 // How much of a file has to be downloaded before it can play.
 pub data Startup { bytes_needed: Size, file_size: Size }
 
@@ -27,27 +21,20 @@ pub data Report {
   unused_bytes: Size,  // Those in the input's data box that belong to no sample.
 }
 
-// The output is written in order, and only once the input's index has passed every check.
-pub fn rearrange<E>(
-  file_size: Size,
-  read_at: fn(Size, edit [u8]) fails E,
-  write: fn([u8]) fails E,
-  limits: Limits = Limits {},
-) -> Report {
-  claim if recording.open failed _ { Transcript.write never called }
-
-  input = recording.open(file_size, read_at)
-  job = Job(input, limits.narrow_reach)
-  _ = job.write_output(limits.piece_size, read_at, write)
-  job.report(file_size)
-}
-
-type Job { input: Recording, output: Plan }
+// An input whose index has passed every check, and the plan for its output.
+pub type Job { input: Recording, output: Plan }
   // The output has the input's tracks, with each sample's size and time.
   claim @output.entries.size == @input.entries.size
   claim every i, entry in @output.entries { entry.track == @input.entries[i].track }
 
-fn Job.new(take input: Recording, narrow_reach: u32) -> Job {
+// The command always uses the default reach, and the default size of a piece below. Tests shrink
+// them, so that small files reach every case.
+pub fn prepare<E>(
+  file_size: Size,
+  read_at: fn(Size, edit [u8]) fails E,
+  narrow_reach: u32 = widening.narrow_reach,
+) -> Job {
+  input = recording.open(file_size, read_at)
   output = Plan(input.tracks(), narrow_reach)
   Job { input, output }
 }
@@ -72,11 +59,12 @@ spec fn sample_in(file: [u8], entry: Entry, chunk: Int, sample: Int) -> [u8]? {
   if 0 <= start <= end <= file.size { file[start..end] } else { none }
 }
 
-fn Job.write_output<E>(
+// The output is written in order.
+pub fn Job.write_output<E>(
   self,
-  piece_size: pieces.PieceSize,
   read_at: fn(Size, edit [u8]) fails E,
   write: fn([u8]) fails E,
+  piece_size: pieces.PieceSize = pieces.piece_size,
 ) -> Transcript {
   // Whatever file the reads came from, the output is the new index and then a data box with the
   // same samples.
@@ -107,7 +95,7 @@ fn Job.write_output<E>(
   transcript
 }
 
-fn Job.report(self, file_size: Size) -> Report {
+pub fn Job.report(self, file_size: Size) -> Report {
   claim result.before.is_right_for(@input.entries, @input.index_body.end)
   claim result.after.is_right_for(@output.entries, 8 + 12 + index.size_of(@output.entries))
   claim result.before.file_size == file_size

@@ -4,16 +4,25 @@ import ./plain
 
 type SmallPiece = Int where 1 <= it <= 40
 
+data Limits {
+  narrow_reach: u32 = widening.narrow_reach,
+  piece_size: pieces.PieceSize = pieces.piece_size,
+}
+
 fn run(file: [u8], limits: Limits) -> (List<u8>, Report) {
-  var output = List<u8>()
-  report = rearrange(
+  job = prepare(
     file.size,
     (at, edit into) => plain.read_at(file, at, edit into),
+    limits.narrow_reach,
+  )
+  var output = List<u8>()
+  _ = job.write_output(
+    (at, edit into) => plain.read_at(file, at, edit into),
     bytes => output.extend(bytes),
-    limits,
+    limits.piece_size,
   )
 
-  (output, report)
+  (output, job.report(file.size))
 }
 
 fn rearranged(file: [u8], limits: Limits = Limits {}) -> List<u8> { run(file, limits).0 }
@@ -62,17 +71,23 @@ test "the report counts the wide offsets and the unused bytes" (seed: u32, from_
   expect report.unused_bytes == made.unused_bytes
 }
 
+// Adds a read's size to `sizes` if it's in the data box.
+fn read_and_count(made: generated.Generated, edit sizes: List<Size>, at: Size, edit into: [u8]) {
+  plain.read_at(made.file, at, edit into)
+  if made.data_start <= at < made.data_end { sizes.push(into.size) }
+}
+
 test "samples are read once, and copied in pieces" (seed: u32, piece_size: SmallPiece) {
   made = generated.from_seed(seed)
   var read_sizes = List<Size>(), write_sizes = List<Size>()
-  _ = rearrange(
+  job = prepare(
     made.file.size,
-    (at, edit into) => {
-      plain.read_at(made.file, at, edit into)
-      if made.data_start <= at < made.data_end { read_sizes.push(into.size) }
-    },
+    (at, edit into) => read_and_count(made, edit read_sizes, at, edit into),
+  )
+  _ = job.write_output(
+    (at, edit into) => read_and_count(made, edit read_sizes, at, edit into),
     bytes => write_sizes.push(bytes.size),
-    Limits { piece_size },
+    piece_size,
   )
 
   sample_bytes = made.tracks.sum(track => track.samples.sum(sample => sample.bytes.size))
