@@ -32,6 +32,15 @@ pub proof fn agrees_with_whole_seconds(a: Time, b: Time) {
   claim a.is_before(b) and not b.is_before(a)
 }
 
+// On any clock that has a tick for each of two times, they're in the order of those ticks. So the
+// smallest difference counts, and equal times at different rates are a tie.
+pub proof fn agrees_with_a_shared_clock(a: Time, b: Time, rate: Int, a_tick: Int, b_tick: Int) {
+  require rate >= 1
+  require a_tick * a.ticks_per_second == a.ticks * rate
+  require b_tick * b.ticks_per_second == b.ticks * rate
+  claim a.is_before(b) == (a_tick < b_tick)
+}
+
 // Sorting needs this to be an order, even where some of the times are equal.
 pub proof fn is_transitive(a: Time, b: Time, c: Time) {
   require not b.is_before(a), b.is_before(c)
