@@ -4,11 +4,18 @@
 SPEC.md is a short brief. These are the readings that the program follows.
 
 - **How finely are tracks interleaved?** Sample by sample, so the file is in strict time order.
-  Chunks of half a second would give a smaller index, but a player would wait longer.
+  Chunks of half a second would give a smaller index, but a player would wait longer. As it is, two
+  tracks of uncompressed sound get an offset for every sample: five minutes of them grew from 58 MB
+  to 173 MB, took 784 MiB of memory, and needed 115 MB before playing, which is more than before.
 - **Is it an offset or a whole table that's widened?** An offset. A track's table has its narrow
   offsets and then its wide ones, so none is wide just because a later one has to be.
 - **When does playback start?** When the whole index has arrived, with every sample that's due at
-  the recording's earliest time. A track that begins later doesn't hold it up.
+  the recording's earliest time. A track that begins later doesn't hold it up. So if a chapter
+  starts a moment before the sound does, the bytes needed include no sound. Should only sound and
+  picture count?
+- **Should an index's memory be limited?** It isn't, since any limit would refuse some valid
+  recordings. A file that's made for the purpose, whether it's valid or not, can use up a machine's
+  memory. An index box of 2 GiB with a false count of offsets took 4 GiB to refuse.
 
 ## Rules that must always hold
 1. Every sample keeps its bytes, its track and its time. None is lost or added.
@@ -27,6 +34,7 @@ SPEC.md is a short brief. These are the readings that the program follows.
 - The input has to be a regular file, since its index may be at the end.
 - A run in place fails, and leaves the file alone, if that has been changed, replaced or removed
   meanwhile, even by another run. It looks just before its rename, and can miss a change in between.
-- Ctrl-C removes the output's hidden temporary file. A kill or a crash can leave it behind.
+- Ctrl-C removes the output's hidden temporary file. A kill or a crash can leave it behind, until
+  the next run saves that output. On a pipe that nobody is reading, Ctrl-C takes 5 seconds.
 - Standard output may not be redirected to the input. That's refused before anything is written.
 - On standard output, a failure while copying leaves a partial recording, and a nonzero exit code.

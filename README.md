@@ -17,8 +17,9 @@ Samples are copied in pieces of 256 KiB, and the old and new indexes are held in
 of 5 GB, with 830,000 samples in three hours, took 57 MB, and no longer than a plain copy of it.
 
 ## What's proved
-The proofs start from the input's index as it was decoded, and end with the bytes that are handed to
-the save. Except where it says that nothing crashes, each is about the runs that finish.
+The proofs start from the input's index as it was decoded, and end with the bytes that the copy
+writes. That those are the bytes which reach the output file is only tested. Except where it says
+that nothing crashes, each is about the runs that finish.
 
 - **Samples are kept.** If the input doesn't change while it's read, each sample has the same bytes
   where the new index says it is as where the old index said it was. The new index has the same
@@ -36,7 +37,8 @@ the save. Except where it says that nothing crashes, each is about the runs that
   tables agree, no sample or chunk is empty, and the chunks are inside the data box and share no
   byte. If it's refused, none of the output is written.
 - **Samples are copied in pieces.** No read or write of them is larger than a piece.
-- **Only a save changes a file.** The program has no other way to write one.
+- **Files are only written by a save,** unless the output is a stream, such as standard output. No
+  save begins until the input has been checked and the output planned.
 
 The proofs see the reads and writes that go through src/transcript.stet. All of the copy's do, and
 the header's write, but only tests would notice one that was added beside it.
@@ -59,7 +61,10 @@ recordings.
   48 MiB on recordings of 384 MiB. Nothing limits the indexes' memory, which grows with the number
   of chunks: 2 million of them took about 200 MB.
 - That a kill, a power cut, a failing disk or a second run at the same time leaves the old file or
-  the new one, and that an input which changes during the run is refused.
+  the new one, and that Ctrl-C leaves no temporary file.
+- That an input whose size or time changes during the run is refused, and so is one that's also
+  standard output.
+- That a run in place leaves its file alone if another program has replaced it meanwhile.
 
 Sums and indexes that aren't proved to be in range are checked as the program runs, and stop it if
 they aren't.

@@ -93,7 +93,7 @@ fn find_boxes<E>(file_size: Size, read_at: fn(Size, edit [u8]) fails E) -> (Span
 }
 
 // A damaged box may be as large as the file, and full of samples. So more of it is only read while
-// what has been read could be the start of an index.
+// decoding what has been read finds no fault but that it's cut short.
 fn read_index<E>(body: Span, first_read: Size, read_at: fn(Size, edit [u8]) fails E) -> Index {
   require first_read > 0
   claim if succeeds { index.is_valid(result) }
