@@ -7,15 +7,10 @@ SPEC.md is a short brief. These are the readings that the program follows.
   Chunks of half a second would give a smaller index, but a player would wait longer. As it is, two
   tracks of uncompressed sound get an offset for every sample: five minutes of them grew from 58 MB
   to 173 MB, took 784 MiB of memory, and needed 115 MB before playing, which is more than before.
-- **Is it an offset or a whole table that's widened?** An offset. A track's table has its narrow
-  offsets and then its wide ones, so none is wide just because a later one has to be.
 - **When does playback start?** When the whole index has arrived, with every sample that's due at
   the recording's earliest time. A track that begins later doesn't hold it up. So if a chapter
   starts a moment before the sound does, the bytes needed include no sound. Should only sound and
   picture count?
-- **Should an index's memory be limited?** It isn't, since any limit would refuse some valid
-  recordings. A file that's made for the purpose, whether it's valid or not, can use up a machine's
-  memory. An index box of 2 GiB with a false count of offsets took 4 GiB to refuse.
 
 ## Rules that must always hold
 1. Every sample keeps its bytes, its track and its time. None is lost or added.
@@ -29,6 +24,8 @@ SPEC.md is a short brief. These are the readings that the program follows.
 ## Other rules
 - Samples that play at the same time are stored in the order of their tracks.
 - Neighboring samples of one track share a chunk, and neighboring runs of one value are joined.
+- Offsets are widened one by one. A track's table has its narrow offsets and then its wide ones, so
+  none is wide just because a later one has to be.
 - Bytes of the data box that belong to no sample are left out, and the report counts them.
 - A recording without samples needs only its index before it can play.
 - The input has to be a regular file, since its index may be at the end.

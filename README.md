@@ -16,6 +16,9 @@ command line or a file that can't be read or written.
 Samples are copied in pieces of 256 KiB, and the old and new indexes are held in memory. A recording
 of 5 GB, with 830,000 samples in three hours, took 57 MB, and no longer than a plain copy of it.
 
+**A crafted file can use up the machine's memory,** whether it's valid or not, since an index's
+memory has no limit. An index box of 2 GiB with a false count of offsets took 4 GiB to refuse.
+
 ## What's proved
 The proofs start from the input's index as it was decoded, and end with the bytes that the copy
 writes. That those are the bytes which reach the output file is only tested. Except where it says
