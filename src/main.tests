@@ -185,3 +185,61 @@ test "a run in place doesn't undo what another program does meanwhile" with scen
     }
   })
 }
+
+// Makes a track of some kind, with a sample for each word.
+fn timed(kind: u8, ticks_per_second: Int, first_tick: Int, words: Str, durations: [Int]) -> Track {
+  var track = Track { ..track_of(words), kind, ticks_per_second, first_tick }
+  for i, duration in durations { track.samples[i].duration = duration }
+  track
+}
+
+// A recording's data box, and the number of samples and the offset of each chunk of each track.
+data Layout { data: Str, chunks: List<List<(Int, Int)>>, is_index_first: Bool = true }
+
+// `spare_tracks` is how many chapter tracks without samples follow the others.
+fn recording(used: [Track], spare_tracks: Size, layout: Layout) -> List<u8> {
+  var chunks = layout.chunks.map(own => {
+    own.map(((sample_count, offset)) => Chunk { sample_count, offset })
+  })
+
+  chunks.grow_by(spare_tracks, [])
+  index = index_box(used + List.filled(spare_tracks, Track { kind: 2, samples: [] }), chunks)
+  data = box("data", layout.data)
+  file_of(if layout.is_index_first { [index, data] } else { [data, index] })
+}
+
+// Expects exactly this output, and a report with these numbers of bytes needed.
+fn expect_printed(input: [u8], output: [u8], before: Int, after: Int) {
+  with_tool(() => {
+    write_file("upload.reel", input)
+    process = start_command("upload.reel -")
+    expect process.wait_for_exit(1m) == 0 and process.stdout_bytes() == output
+    expect run_command("upload.reel out").stderr.lines() == [
+      "before: playback starts after {before} of {input.size} bytes",
+      "after:  playback starts after {after} of {output.size} bytes",
+    ]
+  })
+}
+
+test "playback waits for sound that begins just after a chapter or a cover" with scenarios {
+  used = [timed(each(2, 1), 1, 0, "Intro", [60]), timed(0, 10, 1, "s1 s2 s3 s4 s5 s6", [])]
+  data = "Intros1s2s3s4s5s6"
+  input = recording(used, 5, Layout { data, chunks: [[(1, 20)], [(6, 25)]], is_index_first: false })
+  output = recording(used, 5, Layout { data, chunks: [[(1, 292)], [(6, 297)]] })
+  expect_printed(input, output, before: 309, after: 305)
+  expect_printed(output, output, before: 305, after: 305)
+}
+
+test "playback waits for late sound, and for the chapters before it" with scenarios {
+  used = [timed(2, 1, 0, "Titles Intro Outro", [1, 9, 1]), timed(0, 4, 12, "s12 s13 s14.", [])]
+  input = Layout { data: "TitlesIntroOutros12s13s14.", chunks: [[(3, 295)], [(3, 311)]] }
+  output = Layout { data: "TitlesIntros12s13s14.Outro", chunks: [[(2, 307), (1, 328)], [(3, 318)]] }
+  expect_printed(recording(used, 4, input), recording(used, 4, output), before: 317, after: 324)
+}
+
+test "a recording with only chapters needs only its index" with scenarios {
+  used = [timed(2, 1, 0, "Intro Outro", [5, 5])]
+  input = Layout { data: "IntroOutro", chunks: [[(2, 20)]], is_index_first: false }
+  output = Layout { data: "IntroOutro", chunks: [[(2, 90)]] }
+  expect_printed(recording(used, 0, input), recording(used, 0, output), before: 100, after: 78)
+}
