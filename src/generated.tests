@@ -30,8 +30,8 @@ fn any_track(edit rng: Rng) -> Track {
 
   Track {
     kind: u8(rng.below(3)),
-    ticks_per_second: 1 + rng.below(4),
-    first_tick: rng.below(3),
+    ticks_per_second: 1 + rng.below(9),
+    first_tick: rng.below(5),
     samples,
   }
 }

@@ -54,6 +54,10 @@ pub fn Entry.is_consistent(self) -> Bool {
 // The total size of the samples before this one.
 pub spec fn Track.bytes_before(self, sample: Int) -> Int { sum_first(expand(@sizes.runs), sample) }
 
+pub spec fn Track.has_sound_or_picture(self) -> Bool {
+  @kind is :sound | :picture and @sizes.size > 0
+}
+
 pub spec fn ChunkTable.first_sample(self, chunk: Int) -> Int {
   sum_first(expand(@sample_counts.runs), chunk)
 }

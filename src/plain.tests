@@ -65,8 +65,8 @@ fn runs_of(values: [Int], longest_run: Int) -> List<u8> {
   bytes
 }
 
-// A sample's place in its recording, and when it plays.
-pub data Timed { track: Int, number: Int, seconds: F64 }
+// A sample's place in its recording, when it plays, and which half second that's in.
+pub data Timed { track: Int, number: Int, seconds: F64, slot: Int }
 
 // Lists the samples by time, and then by track. With the small numbers that these tests use, a
 // float is exact enough: equal fractions round alike, and unequal ones stay apart.
@@ -76,7 +76,8 @@ pub fn in_time_order(tracks: [Track]) -> List<Timed> {
     for number in 0..track.samples.size {
       ticks = track.first_tick + track.samples[..number].sum(sample => sample.duration)
       seconds = F64(ticks) / F64(track.ticks_per_second)
-      all.push(Timed { track: track_number, number, seconds })
+      slot = 2 * ticks / track.ticks_per_second
+      all.push(Timed { track: track_number, number, seconds, slot })
     }
   }
 
@@ -102,11 +103,17 @@ pub fn rearranged(tracks: [Track], reach: Int = 0xffff_ffff) -> List<u8> {
   }
 }
 
-// Returns the size of the shortest start of the file that has the index, and the earliest samples.
-pub fn bytes_needed(tracks: [Track], chunks: [List<Chunk>], index_end: Int) -> Int {
+// Lists the samples up to the end of the first slot that has sound or picture, if any does.
+pub fn due_at_start(tracks: [Track]) -> List<Timed> {
   samples = in_time_order(tracks)
+  opening = samples.first_where(timed => tracks[timed.track].kind != 2)?.slot else return []
+  samples.filter(timed => timed.slot <= opening)
+}
+
+// Returns the size of the shortest start of the file that has the index, and those samples.
+pub fn bytes_needed(tracks: [Track], chunks: [List<Chunk>], index_end: Int) -> Int {
   var needed = index_end
-  for timed in samples.filter(timed => timed.seconds == samples[0].seconds) {
+  for timed in due_at_start(tracks) {
     needed = max(needed, sample_ends(tracks[timed.track], chunks[timed.track])[timed.number])
   }
 

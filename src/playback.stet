@@ -34,6 +34,11 @@ pub fn bytes_needed(entries: [Entry], index_end: Size) -> Size {
   // It's enough, and one byte fewer isn't.
   claim can_start(entries, index_end, result) and not can_start(entries, index_end, result - 1)
 
+  // If there's any sound or picture, a player that has those bytes has some of it to play.
+  claim if entries.any(entry => entry.track.has_sound_or_picture()) {
+    entries.any(entry => entry.track.has_sound_or_picture() and entry.sample_end(0, 0) <= result)
+  }
+
   var needed = index_end
   for entry in entries { needed = max(needed, end_of_earliest(entry, entries)) }
 

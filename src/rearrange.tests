@@ -54,11 +54,11 @@ test "the report counts just the bytes that playback needs" (seed: u32, from_end
     run(made.file, Limits { narrow_reach: reach_for(made, from_end), piece_size: 64 })
   expect report.before == Startup { bytes_needed: made.bytes_needed, file_size: made.file.size }
 
-  // The output ends with the samples in time order, so all but the earliest can be cut off its end.
-  samples = plain.in_time_order(made.tracks)
-  later = samples.filter(timed => timed.seconds > samples[0].seconds)
-  later_size = later.sum(timed => made.tracks[timed.track].samples[timed.number].bytes.size)
-  spare = if samples.is_empty() { recording.box_header_size } else { later_size }
+  // The output ends with the samples, and all but those that are due at the start can be cut off.
+  due = plain.due_at_start(made.tracks)
+  due_size = due.sum(timed => made.tracks[timed.track].samples[timed.number].bytes.size)
+  data_size = made.tracks.sum(track => track.samples.sum(sample => sample.bytes.size))
+  spare = if due.is_empty() { recording.box_header_size + data_size } else { data_size - due_size }
   expect report.after == Startup { bytes_needed: output.size - spare, file_size: output.size }
 }
 
