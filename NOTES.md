@@ -7,10 +7,6 @@ SPEC.md is a short brief. These are the readings that the program follows.
   Chunks of half a second would give a smaller index, but a player would wait longer. As it is, two
   tracks of uncompressed sound get an offset for every sample: five minutes of them grew from 58 MB
   to 173 MB, took 784 MiB of memory, and needed 115 MB before playing, which is more than before.
-- **When does playback start?** When the whole index has arrived, with every sample that's due at
-  the recording's earliest time. A track that begins later doesn't hold it up. So if a chapter
-  starts a moment before the sound does, the bytes needed include no sound. Should only sound and
-  picture count?
 
 ## Rules that must always hold
 1. Every sample keeps its bytes, its track and its time. None is lost or added.
@@ -19,15 +15,21 @@ SPEC.md is a short brief. These are the readings that the program follows.
 4. Running the command on its own output changes nothing.
 5. A damaged recording is refused with a reason, and a run that fails leaves my files as they were.
 6. A recording of any size is copied in small pieces, and its samples are never all in memory.
-7. The number of bytes that's reported is enough to start playing, and no more than that.
+7. The bytes reported hold the index and everything up to the end of the opening, and one byte fewer
+   wouldn't.
 
 ## Other rules
+- Time is cut into *slots* of half a second, counted from time 0, whenever the recording begins. A
+  sample belongs to the slot in which it starts, so one at exactly 0.5 s is in the second.
+- The *opening* is the first slot that holds a sound or picture sample. Playback waits for samples of
+  every kind in it or before it. A track that begins in a later slot doesn't hold it up, even if
+  that's the only sound.
 - Samples that play at the same time are stored in the order of their tracks.
 - Neighboring samples of one track share a chunk, and neighboring runs of one value are joined.
 - Offsets are widened one by one. A track's table has its narrow offsets and then its wide ones, so
   none is wide just because a later one has to be.
 - Bytes of the data box that belong to no sample are left out, and the report counts them.
-- A recording without samples needs only its index before it can play.
+- A recording with no sound or picture samples needs only its index before it can play.
 - The input has to be a regular file, since its index may be at the end.
 - A run in place fails, and leaves the file alone, if that has been changed, replaced or removed
   meanwhile, even by another run. It looks just before its rename, and can miss a change in between.

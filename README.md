@@ -6,7 +6,7 @@ the container, which is invented, and [NOTES.md](NOTES.md) has the rules.
     $ stet build -o tmp/index-to-front
     $ tmp/index-to-front examples/episode.reel tmp/ready.reel
     before: playback starts after 5925 of 5925 bytes
-    after:  playback starts after 1044 of 6021 bytes
+    after:  playback starts after 1091 of 6021 bytes
 
 The output may be the input itself, or `-` for standard output. A file is only replaced once all of
 the new one is on disk. The report goes to standard error, and also counts any wide offsets and any
@@ -33,9 +33,10 @@ that nothing crashes, each is about the runs that finish.
 - **Few offsets are wide.** In the new index, an offset is wide exactly when a narrow one can't
   reach, counting the index's own size. With any fewer wide offsets, a narrow one would be out of
   reach.
-- **The bytes needed are exact,** both before and after. They hold the index and every sample that's
-  due at the earliest time, and one byte fewer wouldn't. The report's count of wide offsets and its
-  size for the output are right too.
+- **The bytes needed are exact,** both before and after. They hold the index and every sample up to
+  the end of the first half second that has sound or picture, and one byte fewer wouldn't. So if
+  there's any sound or picture, they hold some. The report's count of wide offsets and its size for
+  the output are right too.
 - **No file crashes the opening,** short of running out of memory. If it's accepted, each track's
   tables agree, no sample or chunk is empty, and the chunks are inside the data box and share no
   byte. If it's refused, none of the output is written.

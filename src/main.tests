@@ -64,7 +64,7 @@ test "the README's example" with scenarios {
     write_file("episode.reel", episode)
     expect run_command("episode.reel ready.reel").stderr.lines() == [
       "before: playback starts after 5925 of 5925 bytes",
-      "after:  playback starts after 1044 of 6021 bytes",
+      "after:  playback starts after 1091 of 6021 bytes",
     ]
   })
 }

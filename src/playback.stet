@@ -1,29 +1,31 @@
 // Works out how much of a file a player has to download before it can start.
 part proofs/playback
 
-import ./index { Entry, Track }
-import ./runs { expand, sum_first }
-import ./timing { Time, time_of }
+import ./index { Entry }
+import ./runs { expand }
+import ./timing { Playhead, Slot, slot_of }
 
-// Whether a player has the whole index, and every sample that's due at the recording's earliest
-// time.
+// Whether a player has the whole index, and every sample that's in the opening or an earlier slot.
 pub spec fn can_start(entries: [Entry], index_end: Int, downloaded: Int) -> Bool {
-  index_end <= downloaded and every entry in entries { has_earliest(entry, entries, downloaded) }
+  index_end <= downloaded and every entry in entries { has_due(entry, entries, downloaded) }
 }
 
-pub spec fn has_earliest(entry: Entry, entries: [Entry], downloaded: Int) -> Bool {
+pub spec fn has_due(entry: Entry, entries: [Entry], downloaded: Int) -> Bool {
   every chunk in 0..entry.chunks.sample_counts.size {
     every sample in entry.chunks.first_sample(chunk)..entry.chunks.first_sample(chunk + 1) {
-      if is_earliest(time_of(entry.track, sample), entries) {
+      if is_due(slot_of(entry.track, sample), entries) {
         entry.sample_end(chunk, sample) <= downloaded
       }
     }
   }
 }
 
-pub spec fn is_earliest(time: Time, entries: [Entry]) -> Bool {
-  every entry in entries {
-    every sample in 0..entry.track.sizes.size { not time_of(entry.track, sample).is_before(time) }
+// Whether a slot is the opening or an earlier one: there's sound or picture, but none before it.
+pub spec fn is_due(slot: Int, entries: [Entry]) -> Bool {
+  (any entry in entries { entry.track.has_sound_or_picture() }) and every entry in entries {
+    if entry.track.has_sound_or_picture() {
+      every sample in 0..entry.track.sizes.size { slot <= slot_of(entry.track, sample) }
+    }
   }
 }
 
@@ -39,57 +41,49 @@ pub fn bytes_needed(entries: [Entry], index_end: Size) -> Size {
     entries.any(entry => entry.track.has_sound_or_picture() and entry.sample_end(0, 0) <= result)
   }
 
+  opening = opening_of(entries) else return index_end
   var needed = index_end
-  for entry in entries { needed = max(needed, end_of_earliest(entry, entries)) }
+  for entry in entries {
+    needed = max(needed, end_of_due(entry, proof_only(entries), opening))
+  }
 
+  proof has_something_to_play(entries, index_end, opening, needed)
   needed
 }
 
-// Returns the offset by which a track has all of its samples that are due first, or 0 if it has
-// none.
-fn end_of_earliest(entry: Entry, entries: [Entry]) -> Size {
-  proved require entry.is_valid() and entries.has(entry)
+// Returns the first slot that holds a sound or picture sample.
+fn opening_of(entries: [Entry]) -> Slot? {
+  proved require index.is_valid(entries)
+  claim (result is none) == not entries.any(entry => entry.track.has_sound_or_picture())
+  claim if result is some(slot) { is_opening(slot, entries) }
+
+  entries
+    .filter_map(entry => match entry.track.kind {
+      :sound | :picture => Playhead(entry.track).slot()
+      :chapters => none
+    })
+    .min()
+}
+
+// Returns the offset by which a track has all of its samples up to the end of the opening, or 0 if
+// it has none.
+fn end_of_due(entry: Entry, entries: ProofOnly<List<Entry>>, opening: Slot) -> Size {
+  proved require entry.is_valid() and is_opening(opening, entries)
   claim every downloaded: Size {
-    has_earliest(entry, entries, downloaded) == (result <= downloaded)
+    has_due(entry, entries, downloaded) == (result <= downloaded)
   }
 
-  start = timing.start_of(entry.track) else return 0
-  if not starts_first(start, entries) { return 0 }
-
-  count = opening_count(entry.track)
+  var playhead = Playhead(entry.track)
+  playhead.pass(opening)
+  count = playhead.passed
   prove every downloaded: Size {
-    has_earliest(entry, entries, downloaded)
+    has_due(entry, entries, downloaded)
       == has_first(entry, count, entry.chunks.sample_counts.size, downloaded)
   } by {
-    has_opening_due(entry, entries, count, downloaded)
+    due_samples_come_first(entry, entries, opening, count, downloaded)
   }
 
   end_of_samples(entry, count)
-}
-
-fn starts_first(time: Time, entries: [Entry]) -> Bool {
-  claim result == is_earliest(time, entries)
-
-  for entry in entries {
-    start = timing.start_of(entry.track) else continue
-    if start.is_before(time) { return false }
-  }
-
-  true
-}
-
-// How many samples share the time of a track's first: any without a duration, and one more.
-fn opening_count(track: Track) -> u32 {
-  proved require track.durations.size == track.sizes.size
-  claim 1 <= result <= track.sizes.size
-  claim sum_first(expand(track.durations.runs), result - 1) == 0
-  claim result == track.sizes.size or sum_first(expand(track.durations.runs), result) > 0
-
-  first = track.durations.runs[0]
-  proof runs.first_run_comes_first(track.durations.runs)
-  if first.value > 0 { return 1 }
-  if first.count == track.sizes.size { return first.count }
-  first.count + 1
 }
 
 // Returns the offset by which a track's first `count` samples have all arrived.

@@ -41,6 +41,13 @@ pub proof fn sum_first_grows(values: [u32], fewer: Int, more: Int) {
   claim sum_first(values, fewer) <= sum_first(values, more)
 }
 
+// The sums just before and just after the last value of a run, which starts at `at`.
+pub proof fn sum_through_run(values: [u32], at: Int, run: Run) {
+  require 0 <= at <= values.size, values[at..].starts_with(repeated(run.value, run.count))
+  claim sum_first(values, at + run.count) == sum_first(values, at) + run.count * run.value
+  claim sum_first(values, at + run.count - 1) == sum_first(values, at + run.count) - run.value
+}
+
 pub proof fn values_are_positive(runs: [Run]) {
   require every run in runs { run.value > 0 }
   claim every value in expand(runs) { value > 0 }
@@ -99,11 +106,6 @@ proof fn expand_from_front(runs: [Run]) {
   if runs.size > 1 { expand_from_front(runs[..runs.size - 1]) }
 }
 
-pub proof fn first_run_comes_first(runs: [Run]) {
-  require runs.size > 0
-  claim expand(runs) == repeated(runs[0].value, runs[0].count) + expand(runs[1..])
-}
-
 pub fn Runs.reader(self) -> Reader {
   claim result.unread() == expand(@runs)
 
@@ -143,6 +145,16 @@ pub fn Reader.sum_next(edit self, count: u32) -> u64 {
   }
 
   sum
+}
+
+// Reads the rest of the current run, or as little of it as adds up to at least `target`.
+pub fn Reader.next_run_reaching(edit self, target: i128) -> Run {
+  proved require not @unread().is_empty() and target > 0
+  claim (old self).unread() == repeated(result.value, result.count) + @unread()
+  claim (result.count - 1) * result.value < target
+
+  value = @rest[0].value
+  @next_run(if value == 0 { max_size } else { u32(min((target - 1) / value + 1, max_size)) })
 }
 
 // Reads the rest of the current run, or its next `max_count` values if that's fewer.

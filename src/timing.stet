@@ -1,6 +1,6 @@
 // Compares the times of samples whose tracks tick at different rates.
 import ./index { TickRate, Track }
-import ./runs { expand, sum_first }
+import ./runs { Reader, expand, sum_first }
 
 // A number of seconds, as a fraction. It's never rounded, which could turn an order into a tie.
 pub data Time { ticks: u64, ticks_per_second: TickRate }
@@ -55,4 +55,71 @@ pub proof fn is_transitive_with_ties(a: Time, b: Time, c: Time) {
 pub proof fn never_goes_back(track: Track, earlier: Int, later: Int) {
   require earlier <= later
   claim not time_of(track, later).is_before(time_of(track, earlier))
+}
+
+// Time is cut into slots of half a second, which are numbered from time 0. The latest slots are too
+// far off for 64 bits.
+pub type Slot = i128 where it >= 0
+
+// The tick at which a sample starts, according to FORMAT.md.
+pub spec fn tick_of(track: Track, sample: Int) -> Int {
+  track.first_tick + sum_first(expand(track.durations.runs), sample)
+}
+
+pub spec fn slot_of(track: Track, sample: Int) -> Int {
+  2 * tick_of(track, sample) / track.ticks_per_second
+}
+
+// No sample is in an earlier slot than one that's before it in its track.
+pub proof fn slots_never_go_back(track: Track, earlier: Int, later: Int) {
+  require earlier <= later
+  claim slot_of(track, earlier) <= slot_of(track, later)
+}
+
+// A position in a track, which moves on by whole slots.
+pub type Playhead {
+  pub readonly track: read Track,
+  pub readonly passed: u32 = 0,  // How many samples are behind it.
+  ticks: u64,                    // When the next one plays.
+  durations: Reader,
+}
+  claim @passed <= @track.durations.size
+    and @durations.unread() == expand(@track.durations.runs)[@passed..]
+  claim @ticks == tick_of(@track, @passed)
+
+pub fn Playhead.new(track: Track) -> Playhead {
+  claim result.track == track and result.passed == 0
+
+  Playhead { track, ticks: track.first_tick, durations: track.durations.reader() }
+}
+
+// Returns the slot of the next sample, if there is one.
+pub fn Playhead.slot(self) -> Slot? {
+  claim (result is none) == (@passed == @track.durations.size)
+  claim if result is some(slot) { slot == slot_of(@track, @passed) }
+
+  if @durations.is_at_end() { return none }
+  2 * i128(@ticks) / @track.ticks_per_second
+}
+
+// Moves past the samples in this slot and any earlier one. It takes them a run at a time, since a
+// slot may hold billions.
+pub fn Playhead.pass(edit self, slot: Slot) {
+  claim @track == old @track and @passed >= old @passed
+  claim @passed == old @passed or slot_of(@track, @passed - 1) <= slot
+  claim @passed == @track.durations.size or slot_of(@track, @passed) > slot
+
+  // At an odd rate, the next slot may begin between two ticks.
+  end_tick = ((slot + 1) * @track.ticks_per_second + 1) / 2
+  while @ticks < end_tick and not @durations.is_at_end() {
+    invariant @track == old @track and old @passed <= @passed <= @track.durations.size
+    invariant @durations.unread() == expand(@track.durations.runs)[@passed..]
+    invariant @ticks == tick_of(@track, @passed)
+    invariant @passed == old @passed or tick_of(@track, @passed - 1) < end_tick
+
+    run = @durations.next_run_reaching(end_tick - @ticks)
+    proof runs.sum_through_run(expand(@track.durations.runs), @passed, run)
+    @ticks += u64(run.count) * run.value
+    @passed += run.count
+  }
 }
