@@ -243,3 +243,69 @@ test "a recording with only chapters needs only its index" with scenarios {
   output = Layout { data: "IntroOutro", chunks: [[(2, 90)]] }
   expect_printed(recording(used, 0, input), recording(used, 0, output), before: 100, after: 78)
 }
+
+// A second of sound and of picture, at four samples a second each.
+fn quarter_seconds(layout: Layout) -> List<u8> {
+  recording([timed(0, 4, 0, "s0 s1 s2 s3", []), timed(1, 4, 0, "P0 P1 P2 P3", [])], 5, layout)
+}
+
+fn in_half_seconds() -> List<u8> {
+  chunks: List<List<(Int, Int)>> = [[(2, 300), (2, 308)], [(2, 304), (2, 312)]]
+  quarter_seconds(Layout { data: "s0s1P0P1s2s3P2P3", chunks })
+}
+
+test "tracks take turns by half seconds" with scenarios {
+  input = Layout { data: "s0s1s2s3P0P1P2P3", chunks: [[(4, 20)], [(4, 28)]], is_index_first: false }
+  expect_printed(quarter_seconds(input), in_half_seconds(), before: 308, after: 308)
+}
+
+test "a file that was written sample by sample is regrouped, once" with scenarios {
+  chunks: List<List<(Int, Int)>> = [
+    [(1, 316), (1, 320), (1, 324), (1, 328)],
+    [(1, 318), (1, 322), (1, 326), (1, 330)],
+  ]
+
+  with_tool(() => {
+    write_file("old.reel", quarter_seconds(Layout { data: "s0P0s1P1s2P2s3P3", chunks }))
+    expect run_command("old.reel old.reel") == CommandResult {
+      stderr: "before: playback starts after 324 of 332 bytes\n"
+        + "after:  playback starts after 308 of 316 bytes\n",
+    }
+
+    expect read_file_bytes("old.reel") == in_half_seconds()
+  })
+
+  expect_printed(in_half_seconds(), in_half_seconds(), before: 308, after: 308)
+}
+
+test "half seconds are counted exactly from time 0, at odd rates too" with scenarios {
+  used = [timed(1, 100, 49, "P49 P50 P99 P100", [1, 49]), timed(0, 3, 0, "s0 s1 s2 s3", [])]
+  input = Layout {
+    data: "P49P50P99P100s0s1s2s3",
+    chunks: [[(4, 20)], [(4, 33)]],
+    is_index_first: false,
+  }
+
+  output = Layout {
+    data: "P49s0s1P50P99s2P100s3",
+    chunks: [[(1, 356), (2, 363), (1, 371)], [(2, 359), (1, 369), (1, 375)]],
+  }
+
+  expect_printed(recording(used, 5, input), recording(used, 5, output), before: 337, after: 363)
+}
+
+test "a track's chunk goes on across slots, until another track has a sample" with scenarios {
+  used = [timed(0, 2, 0, "s0 s1 s2 s3 s4", []), timed(2, 1, 0, "Intro Outro", [2, 1])]
+  input = Layout {
+    data: "s0s1s2s3s4IntroOutro",
+    chunks: [[(5, 20)], [(2, 30)]],
+    is_index_first: false,
+  }
+
+  output = Layout {
+    data: "s0Intros1s2s3s4Outro",
+    chunks: [[(1, 316), (4, 323)], [(1, 318), (1, 331)]],
+  }
+
+  expect_printed(recording(used, 5, input), recording(used, 5, output), before: 320, after: 323)
+}

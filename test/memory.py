@@ -21,24 +21,24 @@ def box_header(tag, size):
     return tag + struct.pack(">Q", size)
 
 
-def write_upload(path, sample_size):
-    """Writes a sparse recording, with two tracks of one chunk each, and the index at the end."""
-    count = TRACK_SIZE // sample_size
-    index = bytes([2])
-    for kind in range(2):
-        index += struct.pack(">BII", kind, 1, 0)
+def write_upload(path, kinds, rate, count, sample_size):
+    """Writes a sparse recording, with one chunk for each track, and the index at the end."""
+    track_size = count * sample_size
+    index = bytes([len(kinds)])
+    for number, kind in enumerate(kinds):
+        index += struct.pack(">BII", kind, rate, 0)
         for run in [(count, 1), (count, sample_size), (1, count)]:
             index += struct.pack(">III", 1, *run)
-        index += struct.pack(">III", 1, 20 + kind * TRACK_SIZE, 0)
+        index += struct.pack(">III", 1, 20 + number * track_size, 0)
     with open(path, "wb") as file:
-        file.write(SIGNATURE + box_header(b"data", 2 * TRACK_SIZE))
-        file.seek(2 * TRACK_SIZE, os.SEEK_CUR)
+        file.write(SIGNATURE + box_header(b"data", len(kinds) * track_size))
+        file.seek(len(kinds) * track_size, os.SEEK_CUR)
         file.write(box_header(b"indx", len(index)) + index)
 
 
-def run(*arguments):
+def run(*arguments, report=None):
     """Checks a run's peak memory, and returns its exit code and how many bytes it printed."""
-    process = subprocess.Popen([PROGRAM, *arguments], stdout=subprocess.PIPE)
+    process = subprocess.Popen([PROGRAM, *arguments], stdout=subprocess.PIPE, stderr=report)
     printed = sum(len(piece) for piece in iter(lambda: process.stdout.read(MIB), b""))
     _, status, usage = os.wait4(process.pid, 0)
     process.returncode = os.waitstatus_to_exitcode(status)
@@ -48,12 +48,20 @@ def run(*arguments):
 
 
 def copies(sample_size):
-    write_upload("in", sample_size)
+    write_upload("in", [0, 1], 1, TRACK_SIZE // sample_size, sample_size)
     exit_code, printed = run("in", "-")
     assert exit_code == 0 and printed > 2 * TRACK_SIZE
     assert run("in", "in") == (0, 0) and os.path.getsize("in") == printed
     assert run("in", "-") == (0, printed)
     os.remove("in")
+
+
+def five_minutes_of_uncompressed_sound():
+    write_upload("sound", [0, 0], 48_000, 48_000 * 300, 2)
+    with open("report", "w+") as report:
+        assert run("sound", "-", report=report) == (0, 57_604_939)
+        report.seek(0)
+        assert "after:  playback starts after 100939 of 57604939 bytes\n" in report.read()
 
 
 def samples_tagged_as_the_index():
@@ -65,4 +73,5 @@ def samples_tagged_as_the_index():
 
 copies(sample_size=TRACK_SIZE)
 copies(sample_size=4096)
+five_minutes_of_uncompressed_sound()
 samples_tagged_as_the_index()
