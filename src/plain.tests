@@ -65,23 +65,21 @@ fn runs_of(values: [Int], longest_run: Int) -> List<u8> {
   bytes
 }
 
-// A sample's place in its recording, when it plays, and which half second that's in.
-pub data Timed { track: Int, number: Int, seconds: F64, slot: Int }
+// A sample's place in its recording, and the half second in which it starts.
+pub data Timed { track: Int, number: Int, slot: Int }
 
-// Lists the samples by time, and then by track. With the small numbers that these tests use, a
-// float is exact enough: equal fractions round alike, and unequal ones stay apart.
-pub fn in_time_order(tracks: [Track]) -> List<Timed> {
+// Lists the samples slot by slot, and track by track within a slot.
+pub fn in_slot_order(tracks: [Track]) -> List<Timed> {
   var all = List<Timed>()
   for track_number, track in tracks {
     for number in 0..track.samples.size {
       ticks = track.first_tick + track.samples[..number].sum(sample => sample.duration)
-      seconds = F64(ticks) / F64(track.ticks_per_second)
       slot = 2 * ticks / track.ticks_per_second
-      all.push(Timed { track: track_number, number, seconds, slot })
+      all.push(Timed { track: track_number, number, slot })
     }
   }
 
-  all.sorted_by(timed => (timed.seconds, timed.track, timed.number))
+  all.sorted_by(timed => (timed.slot, timed.track, timed.number))
 }
 
 // Returns the file that the program should write. It begins with every offset narrow, and lays the
@@ -90,7 +88,7 @@ pub fn rearranged(tracks: [Track], reach: Int = 0xffff_ffff) -> List<u8> {
   var data_start = 0
   loop {
     var chunks = List.filled(tracks.size, List<Chunk>()), data = List<u8>()
-    for group in in_time_order(tracks).chunks_by(timed => timed.track) {
+    for group in in_slot_order(tracks).chunks_by(timed => timed.track) {
       offset = data_start + data.size
       chunk = Chunk { sample_count: group.size, offset, is_wide: offset > reach }
       chunks[group[0].track].push(chunk)
@@ -105,7 +103,7 @@ pub fn rearranged(tracks: [Track], reach: Int = 0xffff_ffff) -> List<u8> {
 
 // Lists the samples up to the end of the first slot that has sound or picture, if any does.
 pub fn due_at_start(tracks: [Track]) -> List<Timed> {
-  samples = in_time_order(tracks)
+  samples = in_slot_order(tracks)
   opening = samples.first_where(timed => tracks[timed.track].kind != 2)?.slot else return []
   samples.filter(timed => timed.slot <= opening)
 }

@@ -6,7 +6,7 @@ import ./index { ChunkTable, Entry, Index, Track }
 import ./interleave { Chunk, is_merge_of, samples_in, size_of }
 import ./recording { box_header_size, signature }
 import ./runs { expand }
-import ./timing { time_of }
+import ./timing { slot_of, time_of }
 import ./widening { Placement }
 
 pub type Plan {
@@ -123,6 +123,19 @@ pub proof fn is_in_time_order(plan: Plan, a: Place, b: Place) {
   } else {
     runs.sum_first_grows(expand(tracks[a.track].sizes.runs), b.sample, a.sample)
   }
+}
+
+// A track's samples in one slot share a chunk. So however short they are, the index has at most two
+// offsets for each second of a track.
+pub proof fn keeps_slots_whole(plan: Plan, a: Place, b: Place) {
+  require 0 <= a.track < plan.entries.size and b.track == a.track
+
+  spec entry = plan.entries[a.track]
+
+  require entry.chunks.holds(a.chunk, a.sample), entry.chunks.holds(b.chunk, b.sample)
+  require slot_of(entry.track, a.sample) == slot_of(entry.track, b.sample)
+
+  claim a.chunk == b.chunk
 }
 
 // Returns an index that has everything but its offsets.

@@ -10,7 +10,6 @@ import struct
 import subprocess
 import time
 from collections import namedtuple
-from fractions import Fraction
 
 PROGRAM = os.environ["PROGRAM"]
 SIGNATURE = b"REEL\0\0\0\1"
@@ -65,9 +64,9 @@ def write_upload(path, tracks, gap=0):
         file.write(index_box(tracks, chunks))
 
 
-def in_time_order(tracks):
+def in_slot_order(tracks):
     samples = sorted(
-        (Fraction(number * track.duration, track.rate), track_number, number, size)
+        (2 * number * track.duration // track.rate, track_number, number, size)
         for track_number, track in enumerate(tracks)
         for number, size in enumerate(track.sizes)
     )
@@ -95,7 +94,7 @@ def start(*arguments):
 
 def check_output(path, tracks):
     """Compares every byte of the output with what it should be, and returns the report."""
-    samples = in_time_order(tracks)
+    samples = in_slot_order(tracks)
     header = expected_header(tracks, samples)
     process = start(path, "-")
     assert process.stdout.read(len(header)) == header, "the header is wrong"
@@ -126,7 +125,7 @@ def near_four_gib(excess):
     The 9 chunks before that are each as small as the 4 bytes that a wide offset adds to the index.
     """
     tracks = [Track(0, 1, 1, [2**31] + [4] * 5), Track(1, 1, 1, [5] + [4] * 5)]
-    header_size = len(expected_header(tracks, in_time_order(tracks)))
+    header_size = len(expected_header(tracks, in_slot_order(tracks)))
     tracks[1].sizes[0] = REACH + excess - header_size - 2**31 - 9 * 4
     write_upload("huge", tracks)
     return tracks
@@ -142,7 +141,7 @@ def input_with_wide_offsets():
     tracks = [Track(0, 1, 1, [10, 20]), Track(1, 1, 1, [30, 40])]
     write_upload("gaps", tracks, gap=3 * 2**30)
     input_size = os.path.getsize("gaps")
-    header_size = len(expected_header(tracks, in_time_order(tracks)))
+    header_size = len(expected_header(tracks, in_slot_order(tracks)))
     assert check_output("gaps", tracks).splitlines() == [
         f"before: playback starts after {input_size} of {input_size} bytes",
         f"after:  playback starts after {header_size + 10 + 30} of {header_size + 100} bytes",
