@@ -1,16 +1,8 @@
 # Notes
 
-## Open questions
-SPEC.md is a short brief. These are the readings that the program follows.
-
-- **How finely are tracks interleaved?** Sample by sample, so the file is in strict time order.
-  Chunks of half a second would give a smaller index, but a player would wait longer. As it is, two
-  tracks of uncompressed sound get an offset for every sample: five minutes of them grew from 58 MB
-  to 173 MB, took 784 MiB of memory, and needed 115 MB before playing, which is more than before.
-
 ## Rules that must always hold
 1. Every sample keeps its bytes, its track and its time. None is lost or added.
-2. The index comes first, and no sample is stored after one that plays later.
+2. The index comes first, and no sample is stored after one from a later half second.
 3. An offset is wide only when a narrow one can't reach, counting the index's own size.
 4. Running the command on its own output changes nothing.
 5. A damaged recording is refused with a reason, and a run that fails leaves my files as they were.
@@ -24,8 +16,10 @@ SPEC.md is a short brief. These are the readings that the program follows.
 - The *opening* is the first slot that holds a sound or picture sample. Playback waits for samples of
   every kind in it or before it. A track that begins in a later slot doesn't hold it up, even if
   that's the only sound.
-- Samples that play at the same time are stored in the order of their tracks.
-- Neighboring samples of one track share a chunk, and neighboring runs of one value are joined.
+- Within a slot, samples are stored track by track, the lower track first whatever its kind, and each
+  track's in their own order.
+- Neighboring samples of one track share a chunk, also across slots, and neighboring runs of one
+  value are joined.
 - Offsets are widened one by one. A track's table has its narrow offsets and then its wide ones, so
   none is wide just because a later one has to be.
 - Bytes of the data box that belong to no sample are left out, and the report counts them.

@@ -1,6 +1,6 @@
 # Index to the Front
 Rearranges a recording so that it can play while it downloads. The index moves to the front, and the
-sound, picture and chapter samples are interleaved in time order. [FORMAT.md](FORMAT.md) describes
+sound, picture and chapter samples are interleaved by half seconds. [FORMAT.md](FORMAT.md) describes
 the container, which is invented, and [NOTES.md](NOTES.md) has the rules.
 
     $ stet build -o tmp/index-to-front
@@ -14,7 +14,8 @@ unused bytes that were left out. The exit code is 1 for a damaged recording, and
 command line or a file that can't be read or written.
 
 Samples are copied in pieces of 256 KiB, and the old and new indexes are held in memory. A recording
-of 5 GB, with 830,000 samples in three hours, took 57 MB, and no longer than a plain copy of it.
+of 5 GB, with 830,000 samples in three hours, took 31 MB. Five minutes of two uncompressed sound
+tracks took 13 MiB. Regrouping a copy of those that had an offset for every sample took 1.4 GiB.
 
 **A crafted file can use up the machine's memory,** whether it's valid or not, since an index's
 memory has no limit. An index box of 2 GiB with a false count of offsets took 4 GiB to refuse.
@@ -29,7 +30,10 @@ that nothing crashes, each is about the runs that finish.
   tracks, with the same kinds, times and sizes, so no sample is lost or added.
 - **The index comes first.** The output is the signature, the index in FORMAT.md's bytes, and a data
   box with the chunks back to back. Those index bytes are decoded as the same index again.
-- **Samples are in time order.** Going by the new index, none is stored after one that plays later.
+- **Samples are in order, by half seconds.** Going by the new index, none is stored after one that
+  starts in a later half second. Within one, the lower track comes first, and each track's samples
+  are in their own order. Half seconds are counted exactly from time 0, at every tick rate.
+- **Short samples don't each get an offset.** A track's samples in one half second share a chunk.
 - **Few offsets are wide.** In the new index, an offset is wide exactly when a narrow one can't
   reach, counting the index's own size. With any fewer wide offsets, a narrow one would be out of
   reach.
@@ -56,14 +60,14 @@ recordings.
 - That valid recordings are accepted and copied to the end without a crash, and that those which
   break FORMAT.md in other ways are refused with a reason. There's no checksum, so damage inside a
   sample is copied as it is.
-- That a second run changes nothing, that ties go to the lower track, and that neighboring samples
-  of a track share a chunk.
+- That a second run changes nothing, and that neighboring samples of a track share a chunk across
+  half seconds.
 - The count of unused bytes, and the report's wording.
 - That a narrow offset reaches 4 GiB. The proofs hold for any reach, and test/large.py runs the
   built program on both sides of the real one.
 - That the samples are never all in memory. test/memory.py checks that the built program stays under
-  48 MiB on recordings of 384 MiB. Nothing limits the indexes' memory, which grows with the number
-  of chunks: 2 million of them took about 200 MB.
+  48 MiB on recordings of 384 MiB, and on the five minutes of uncompressed sound. The indexes'
+  memory grows with the number of chunks: 2 million of them took about 200 MB.
 - That a kill, a power cut, a failing disk or a second run at the same time leaves the old file or
   the new one, and that Ctrl-C leaves no temporary file.
 - That an input whose size or time changes during the run is refused, and so is one that's also

@@ -1,19 +1,20 @@
-// Decides the order of the samples in the output, by merging the tracks in time order.
+// Decides the order of the samples in the output, by merging the tracks slot by slot.
 part proofs/interleave
 
 import ./index { Track }
 import ./runs { Count, Reader, expand }
-import ./timing { Time, time_of }
+import ./timing { Playhead, Slot, slot_of }
 
 // The next `sample_count` samples of a track, which take `size` bytes.
 pub data Chunk { track: u8, sample_count: Count, size: Size }
 
-// A track that has samples left, and the time of its next one.
-data Waiting { track: u8, time: Time }
+// A track that has samples left, and the slot of its next one.
+data Waiting { track: u8, slot: Slot }
 
-// A tie goes to the lower track, so the order doesn't depend on how the input was laid out.
+// Within a slot the lower track goes first, so the order doesn't depend on how the input was laid
+// out.
 fn goes_first(a: Waiting, b: Waiting) -> Bool {
-  if a.track < b.track { not b.time.is_before(a.time) } else { a.time.is_before(b.time) }
+  if a.slot == b.slot { a.track < b.track } else { a.slot < b.slot }
 }
 
 // How many of a track's samples the chunks hold.
@@ -29,7 +30,7 @@ pub spec fn size_of(chunks: [Chunk]) -> Int {
   chunks.sum(chunk => chunk.size)
 }
 
-// Whether the chunks hold each sample of each track once, and in time order.
+// Whether the chunks hold each sample of each track once, slot by slot and then track by track.
 pub spec fn is_merge_of(chunks: [Chunk], tracks: [Track]) -> Bool {
   is_start_of_merge(chunks, tracks)
     and every number, track in tracks { samples_in(chunks, number) == track.sizes.size }
@@ -45,36 +46,37 @@ pub spec fn is_start_of_merge(chunks: [Chunk], tracks: [Track]) -> Bool {
   is_start_of_merge(earlier, tracks) and may_follow(last, earlier, tracks)
 }
 
-// Whether the chunk is as large as its track's next samples, and none of those is due before the
-// sample that's stored just before it.
+// Whether the chunk is as large as its track's next samples, and it's their turn.
 pub spec fn may_follow(chunk: Chunk, earlier: [Chunk], tracks: [Track]) -> Bool {
   track = tracks.get(chunk.track) else return false
   first = samples_in(earlier, chunk.track)
   chunk.size == track.bytes_before(first + chunk.sample_count) - track.bytes_before(first)
-    and comes_after(time_of(track, first), earlier, tracks)
+    and comes_after(slot_of(track, first), chunk.track, earlier, tracks)
 }
 
-// Whether a time is no earlier than that of the chunks' last sample.
-pub spec fn comes_after(time: Time, chunks: [Chunk], tracks: [Track]) -> Bool {
+// Whether the chunks end with a sample from an earlier slot, or from a lower track in this one.
+pub spec fn comes_after(slot: Int, track: Int, chunks: [Chunk], tracks: [Track]) -> Bool {
   last = chunks.last() else return true
-  track = tracks.get(last.track) else return false
-  not time.is_before(time_of(track, samples_in(chunks, last.track) - 1))
+  last_track = tracks.get(last.track) else return false
+  last_slot = slot_of(last_track, samples_in(chunks, last.track) - 1)
+  last_slot < slot or (last_slot == slot and last.track < track)
 }
 
-// Returns the output's chunks in order. Each goes on until another track's sample is due.
+// Returns the output's chunks in order. Each goes on until it's another track's turn.
 pub fn interleave(tracks: [Track]) -> List<Chunk> {
   require tracks.size <= index.max_tracks
   require every track in tracks { track.durations.size == track.sizes.size }
   claim is_merge_of(result, tracks)
 
-  var durations = tracks.map(track => track.durations.reader())
+  var playheads = tracks.map(track => Playhead(track))
   var sizes = tracks.map(track => track.sizes.reader())
   var queue = first_samples(tracks), chunks = List<Chunk>()
-  while queue.peek() is some(Waiting { track, time }) {
+  while queue.peek() is some(Waiting { track, slot }) {
     invariant is_start_of_merge(chunks, tracks) and is_heap(queue.items(), goes_first)
-    invariant durations.size == tracks.size and sizes.size == tracks.size
+    invariant playheads.size == tracks.size and sizes.size == tracks.size
     invariant every number in 0..tracks.size {
-      has_read(durations[number], tracks[number].durations, samples_in(chunks, number))
+      playheads[number].track == tracks[number]
+        and playheads[number].passed == samples_in(chunks, number)
         and has_read(sizes[number], tracks[number].sizes, samples_in(chunks, number))
     }
 
@@ -86,21 +88,20 @@ pub fn interleave(tracks: [Track]) -> List<Chunk> {
     invariant every waiting in queue.items() { is_next(waiting, chunks, tracks) }
 
     spec waiting = queue.items()
-    spec sample = samples_in(chunks, track)
     proof first_is_earliest(waiting)
 
-    size = sizes[track].next()
-    next_time = Time { ..time, ticks: time.ticks + durations[track].next() }
-    prove size == tracks[track].bytes_before(sample + 1) - tracks[track].bytes_before(sample)
-    prove next_time == time_of(tracks[track], sample + 1)
-    proof timing.never_goes_back(tracks[track], sample, sample + 1)
-    add_sample(edit chunks, track, size, proof_only(tracks))
+    first = playheads[track].passed
+    playheads[track].pass(slot)
+    sample_count = playheads[track].passed - first
+    size = Int(sizes[track].sum_next(sample_count))
+    proof runs.sum_from(expand(tracks[track].sizes.runs), first, sample_count)
+    add_samples(edit chunks, Chunk { track, sample_count, size }, proof_only(tracks))
     prove every other in waiting { other.track == track or is_next(other, chunks, tracks) }
-    prove is_next(Waiting { track, time: next_time }, chunks, tracks)
-    if sizes[track].is_at_end() {
-      drop_first(edit queue)
+    if playheads[track].slot() is some(next_slot) {
+      prove is_next(Waiting { track, slot: next_slot }, chunks, tracks)
+      delay_first(edit queue, Waiting { track, slot: next_slot })
     } else {
-      delay_first(edit queue, Waiting { track, time: next_time })
+      drop_first(edit queue)
     }
   }
 
@@ -153,6 +154,7 @@ fn delay_first(edit queue: Heap<Waiting>, delayed: Waiting) {
 
 fn first_samples(tracks: [Track]) -> Heap<Waiting> {
   require tracks.size <= index.max_tracks
+  proved require every track in tracks { track.durations.size == track.sizes.size }
   claim is_heap(result.items(), goes_first)
   claim every waiting in result.items() { is_next(waiting, [], tracks) }
   claim every number in 0..tracks.size {
@@ -168,27 +170,26 @@ fn first_samples(tracks: [Track]) -> Heap<Waiting> {
         == if other < number and tracks[other].sizes.size > 0 { 1 } else { 0 }
     }
 
-    time = timing.start_of(track) else continue
-    proof is_an_order(queue.items() + [Waiting { track: u8(number), time }])
-    queue.push(Waiting { track: u8(number), time }, goes_first)
+    slot = Playhead(track).slot() else continue
+    proof is_an_order(queue.items() + [Waiting { track: u8(number), slot }])
+    queue.push(Waiting { track: u8(number), slot }, goes_first)
   }
 
   queue
 }
 
-fn add_sample(edit chunks: List<Chunk>, track: u8, size: u32, tracks: ProofOnly<List<Track>>) {
-  proved require is_start_of_merge(chunks, tracks)
-  proved require may_follow(Chunk { track, sample_count: 1, size }, chunks, tracks)
-  claim is_start_of_merge(chunks, tracks) and chunks.last()?.track == track
+fn add_samples(edit chunks: List<Chunk>, next: Chunk, tracks: ProofOnly<List<Track>>) {
+  proved require is_start_of_merge(chunks, tracks) and may_follow(next, chunks, tracks)
+  claim is_start_of_merge(chunks, tracks) and chunks.last()?.track == next.track
   claim every number: Int {
     samples_in(chunks, number)
-      == samples_in(old chunks, number) + if number == track { 1 } else { 0 }
+      == samples_in(old chunks, number) + if number == next.track { next.sample_count } else { 0 }
   }
 
-  if edit chunks.last() is some(last) and last.track == track {
-    last.sample_count += 1
-    last.size += size
+  if edit chunks.last() is some(last) and last.track == next.track {
+    last.sample_count += next.sample_count
+    last.size += next.size
   } else {
-    chunks.push(Chunk { track, sample_count: 1, size })
+    chunks.push(next)
   }
 }

@@ -23,7 +23,7 @@ fn order_of(tracks: [Track]) -> List<(Int, Int)> {
   interleave(tracks).map(chunk => (chunk.track, chunk.sample_count))
 }
 
-test "tracks are merged by seconds, and not by ticks" {
+test "tracks are merged by half seconds, and not by ticks" {
   // One plays at 0, 1/2 and 1, and the other at 1/5, 2/5, 3/5 and 4/5.
   tracks = [track_of(2, 0, [1, 1, 1]), track_of(1000, 200, [200, 200, 200, 200])]
   expect order_of(tracks) == [(0, 1), (1, 2), (0, 1), (1, 2), (0, 1)]
@@ -35,19 +35,25 @@ test "a tie goes to the lower track, with all that it has at that time" {
   expect order_of(tracks) == [(0, 1), (1, 2), (0, 2), (1, 1)]
 }
 
+test "within a slot the lower track goes first, even if it plays later" {
+  expect order_of([track_of(10, 33, [1, 1, 1]), track_of(10, 30, [4, 4, 4])])
+    == [(0, 2), (1, 2), (0, 1), (1, 1)]
+}
+
 test "a track without samples gets no chunks" {
   expect order_of([]) == []
   expect order_of([track_of(1, 0, []), track_of(1, 5, [1, 1])]) == [(1, 2)]
 }
 
-test "times that a float couldn't tell apart are in order" {
-  // (n - 1) / n is just after (n - 2) / (n - 1).
+test "times a tick apart at the highest rates are in different slots" {
+  // (n - 1) / n is just before a whole second.
   n = u32.max_value()
-  expect order_of([track_of(n, n - 1, [1]), track_of(n - 1, n - 2, [1])]) == [(1, 1), (0, 1)]
+  expect order_of([track_of(n - 1, n - 1, [1]), track_of(n, n - 1, [1])]) == [(1, 1), (0, 1)]
+  expect order_of([track_of(n, n - 1, [1]), track_of(n - 1, n - 2, [1])]) == [(0, 1), (1, 1)]
 }
 
 test "times far in the future don't overflow" {
   n = u32.max_value()
   tracks = [track_of(n - 1, n, [n, n, n]), track_of(n, n, [n, n, n]), track_of(1, n, [n, n])]
-  expect order_of(tracks) == [(1, 1), (0, 1), (1, 1), (0, 1), (1, 1), (0, 1), (2, 2)]
+  expect order_of(tracks) == [(0, 1), (1, 1), (0, 1), (1, 1), (0, 1), (1, 1), (2, 2)]
 }

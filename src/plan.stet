@@ -6,7 +6,7 @@ import ./index { ChunkTable, Entry, Index, Track }
 import ./interleave { Chunk, is_merge_of, samples_in, size_of }
 import ./recording { box_header_size, signature }
 import ./runs { expand }
-import ./timing { slot_of, time_of }
+import ./timing { slot_of }
 import ./widening { Placement }
 
 pub type Plan {
@@ -100,14 +100,20 @@ pub fn Plan.new(tracks: [Track], reach: u32 = widening.narrow_reach) -> Plan {
 // One sample, by its track, its chunk in that track, and its number in that track.
 pub spec data Place { track: Int, chunk: Int, sample: Int }
 
-// Going by the new index alone, no sample is stored after one that plays later.
-pub proof fn is_in_time_order(plan: Plan, a: Place, b: Place) {
+// Going by the new index alone, no sample is stored after one from a later slot. Within a slot, the
+// lower track comes first, and a track's samples are in their own order.
+pub proof fn is_in_slot_order(plan: Plan, a: Place, b: Place) {
   require 0 <= a.track < plan.entries.size and plan.entries[a.track].chunks.holds(a.chunk, a.sample)
   require 0 <= b.track < plan.entries.size and plan.entries[b.track].chunks.holds(b.chunk, b.sample)
   require plan.entries[a.track].sample_start(a.chunk, a.sample)
     < plan.entries[b.track].sample_start(b.chunk, b.sample)
-  claim not time_of(plan.entries[b.track].track, b.sample)
-    .is_before(time_of(plan.entries[a.track].track, a.sample))
+
+  spec a_slot = slot_of(plan.entries[a.track].track, a.sample)
+  spec b_slot = slot_of(plan.entries[b.track].track, b.sample)
+  claim a_slot <= b_slot
+  claim if a_slot == b_slot {
+    a.track < b.track or (a.track == b.track and a.sample < b.sample)
+  }
 
   tracks = plan.entries.map(entry => entry.track)
   i = position_of(plan.chunks, a.track, a.chunk)
@@ -118,7 +124,7 @@ pub proof fn is_in_time_order(plan: Plan, a: Place, b: Place) {
     later_chunks_play_later(plan.chunks, tracks, i, a.sample, j, b.sample)
   } else if i > j {
     size_grows(plan.chunks, j + 1, i)
-  } else if a.sample <= b.sample {
+  } else if a.sample < b.sample {
     timing.never_goes_back(tracks[a.track], a.sample, b.sample)
   } else {
     runs.sum_first_grows(expand(tracks[a.track].sizes.runs), b.sample, a.sample)
@@ -136,6 +142,19 @@ pub proof fn keeps_slots_whole(plan: Plan, a: Place, b: Place) {
   require slot_of(entry.track, a.sample) == slot_of(entry.track, b.sample)
 
   claim a.chunk == b.chunk
+
+  tracks = plan.entries.map(each => each.track)
+  i = position_of(plan.chunks, a.track, a.chunk)
+  j = position_of(plan.chunks, b.track, b.chunk)
+  is_in_its_chunk(plan, a, i)
+  is_in_its_chunk(plan, b, j)
+  if i < j {
+    later_chunks_play_later(plan.chunks, tracks, i, a.sample, j, b.sample)
+  }
+
+  if j < i {
+    later_chunks_play_later(plan.chunks, tracks, j, b.sample, i, a.sample)
+  }
 }
 
 // Returns an index that has everything but its offsets.

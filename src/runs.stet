@@ -41,6 +41,11 @@ pub proof fn sum_first_grows(values: [u32], fewer: Int, more: Int) {
   claim sum_first(values, fewer) <= sum_first(values, more)
 }
 
+pub proof fn sum_from(values: [u32], at: Int, count: Int) {
+  require 0 <= at <= at + count <= values.size
+  claim values[at..][..count].sum() == sum_first(values, at + count) - sum_first(values, at)
+}
+
 // The sums just before and just after the last value of a run, which starts at `at`.
 pub proof fn sum_through_run(values: [u32], at: Int, run: Run) {
   require 0 <= at <= values.size, values[at..].starts_with(repeated(run.value, run.count))

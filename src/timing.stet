@@ -1,64 +1,8 @@
-// Compares the times of samples whose tracks tick at different rates.
+// Puts the samples of tracks that tick at different rates into slots of half a second.
 import ./index { TickRate, Track }
 import ./runs { Reader, expand, sum_first }
 
-// A number of seconds, as a fraction. It's never rounded, which could turn an order into a tie.
-pub data Time { ticks: u64, ticks_per_second: TickRate }
-
-// When a sample plays, according to FORMAT.md.
-pub spec fn time_of(track: Track, sample: Int) -> Time {
-  ticks = track.first_tick + sum_first(expand(track.durations.runs), sample)
-  Time { ticks: u64(ticks), ticks_per_second: track.ticks_per_second }
-}
-
-// Returns the time of a track's first sample, if it has one.
-pub fn start_of(track: Track) -> Time? {
-  claim (result is none) == (track.sizes.size == 0)
-  claim if result is some(time) { time == time_of(track, 0) }
-
-  if track.sizes.size == 0 { return none }
-  Time { ticks: track.first_tick, ticks_per_second: track.ticks_per_second }
-}
-
-pub fn Time.is_before(self, other: Time) -> Bool {
-  claim never panics
-
-  i128(@ticks) * other.ticks_per_second < i128(other.ticks) * @ticks_per_second
-}
-
-// Times that fall in different whole seconds are in the order of those seconds.
-pub proof fn agrees_with_whole_seconds(a: Time, b: Time) {
-  require a.ticks / a.ticks_per_second < b.ticks / b.ticks_per_second
-  claim a.is_before(b) and not b.is_before(a)
-}
-
-// On any clock that has a tick for each of two times, they're in the order of those ticks. So the
-// smallest difference counts, and equal times at different rates are a tie.
-pub proof fn agrees_with_a_shared_clock(a: Time, b: Time, rate: Int, a_tick: Int, b_tick: Int) {
-  require rate >= 1
-  require a_tick * a.ticks_per_second == a.ticks * rate
-  require b_tick * b.ticks_per_second == b.ticks * rate
-  claim a.is_before(b) == (a_tick < b_tick)
-}
-
-// Sorting needs this to be an order, even where some of the times are equal.
-pub proof fn is_transitive(a: Time, b: Time, c: Time) {
-  require not b.is_before(a), b.is_before(c)
-  claim a.is_before(c)
-}
-
-pub proof fn is_transitive_with_ties(a: Time, b: Time, c: Time) {
-  claim if a.is_before(c) { a.is_before(b) or b.is_before(c) }
-}
-
-// No sample plays before an earlier one of its track.
-pub proof fn never_goes_back(track: Track, earlier: Int, later: Int) {
-  require earlier <= later
-  claim not time_of(track, later).is_before(time_of(track, earlier))
-}
-
-// Time is cut into slots of half a second, which are numbered from time 0. The latest slots are too
-// far off for 64 bits.
+// Slots are numbered from time 0. The latest are too far off for 64 bits.
 pub type Slot = i128 where it >= 0
 
 // The tick at which a sample starts, according to FORMAT.md.
@@ -70,8 +14,31 @@ pub spec fn slot_of(track: Track, sample: Int) -> Int {
   2 * tick_of(track, sample) / track.ticks_per_second
 }
 
+// Each second has two slots. A sample is in the later one just if it starts at least half of the
+// way through that second.
+pub proof fn agrees_with_whole_seconds(track: Track, sample: Int, seconds: Int, ticks: Int) {
+  require 0 <= ticks < track.ticks_per_second
+  require tick_of(track, sample) == seconds * track.ticks_per_second + ticks
+  claim slot_of(track, sample)
+    == 2 * seconds + if 2 * ticks >= track.ticks_per_second { 1 } else { 0 }
+}
+
+// A sample that plays no later than another is in no later a slot, whatever their rates. So equal
+// times share a slot.
+pub proof fn agrees_across_rates(a: Track, a_sample: Int, b: Track, b_sample: Int) {
+  require tick_of(a, a_sample) * b.ticks_per_second <= tick_of(b, b_sample) * a.ticks_per_second
+  claim slot_of(a, a_sample) <= slot_of(b, b_sample)
+
+  // The start of a's slot is no later than a, and so no later than b.
+  slot = slot_of(a, a_sample)
+  prove slot * a.ticks_per_second <= 2 * tick_of(a, a_sample)
+  prove slot * a.ticks_per_second * b.ticks_per_second
+    <= 2 * tick_of(a, a_sample) * b.ticks_per_second
+  prove slot * b.ticks_per_second <= 2 * tick_of(b, b_sample)
+}
+
 // No sample is in an earlier slot than one that's before it in its track.
-pub proof fn slots_never_go_back(track: Track, earlier: Int, later: Int) {
+pub proof fn never_goes_back(track: Track, earlier: Int, later: Int) {
   require earlier <= later
   claim slot_of(track, earlier) <= slot_of(track, later)
 }

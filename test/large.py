@@ -172,19 +172,19 @@ def interruptions():
 
 
 def interruption_while_planning():
-    """A day of uncompressed sound has so many samples that putting them in order takes a while."""
-    count = 48_000 * 24 * 3600
-    body = struct.pack(">BBII", 1, 0, 48_000, 0)
+    """Billions of samples, each in a slot of its own, take a while to put in order."""
+    count = 2**32 - 1
+    body = struct.pack(">BBII", 1, 0, 2, 0)
     for run in [(count, 1), (count, 1), (1, count)]:
         body += struct.pack(">III", 1, *run)
     body += struct.pack(">III", 1, 20, 0)
-    with open("day", "wb") as file:
+    with open("endless", "wb") as file:
         file.write(SIGNATURE + box_header(b"data", count))
         file.seek(count, os.SEEK_CUR)
         file.write(box_header(b"indx", len(body)) + body)
 
     os.mkdir("planned")
-    process = start("day", "planned/out")
+    process = start("endless", "planned/out")
     time.sleep(0.5)
     process.send_signal(signal.SIGTERM)
     assert process.wait() == -signal.SIGTERM

@@ -9,16 +9,16 @@ spec fn times_queued(queue: [Waiting], track: Int) -> Int {
   queue.count(waiting => waiting.track == track)
 }
 
-// Whether a track waits with the time of its next sample, and that may come after the chunks.
+// Whether a track waits with the slot of its next sample, and that may come after the chunks.
 spec fn is_next(waiting: Waiting, chunks: [Chunk], tracks: [Track]) -> Bool {
   tracks.get(waiting.track) is some(track)
-    and waiting.time == time_of(track, samples_in(chunks, waiting.track))
-    and comes_after(waiting.time, chunks, tracks)
+    and waiting.slot == slot_of(track, samples_in(chunks, waiting.track))
+    and comes_after(waiting.slot, waiting.track, chunks, tracks)
 }
 
 proof fn is_an_order(queue: [Waiting]) { claim is_strict_weak_order(queue, goes_first) }
 
 proof fn first_is_earliest(queue: [Waiting]) {
   require is_heap(queue, goes_first)
-  claim every waiting in queue { not waiting.time.is_before(queue[0].time) }
+  claim every waiting in queue { not goes_first(waiting, queue[0]) }
 }

@@ -105,7 +105,10 @@ proof fn later_chunks_play_later(chunks: [Chunk], tracks: [Track], i: Int, a: In
   require a < samples_in(chunks[..i + 1], chunks[i].track),
     b >= samples_in(chunks[..j], chunks[j].track)
   decreases j
-  claim not time_of(tracks[chunks[j].track], b).is_before(time_of(tracks[chunks[i].track], a))
+
+  spec a_slot = slot_of(tracks[chunks[i].track], a)
+  spec b_slot = slot_of(tracks[chunks[j].track], b)
+  claim a_slot < b_slot or (a_slot == b_slot and chunks[i].track < chunks[j].track)
 
   // From `a` to the last sample before chunk j, from there to that chunk's first, and on to `b`.
   last = samples_in(chunks[..j], chunks[j - 1].track) - 1
@@ -118,10 +121,4 @@ proof fn later_chunks_play_later(chunks: [Chunk], tracks: [Track], i: Int, a: In
 
   each_may_follow(chunks, tracks, j)
   timing.never_goes_back(tracks[chunks[j].track], first, b)
-
-  // None of those three steps goes back in time, so together they don't.
-  time_a = time_of(tracks[chunks[i].track], a)
-  first_time = time_of(tracks[chunks[j].track], first)
-  timing.is_transitive_with_ties(first_time, time_of(tracks[chunks[j - 1].track], last), time_a)
-  timing.is_transitive_with_ties(time_of(tracks[chunks[j].track], b), first_time, time_a)
 }

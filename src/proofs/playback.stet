@@ -45,9 +45,9 @@ proof fn due_samples_come_first(
     is_due(slot_of(entry.track, sample), entries) == (sample < count)
   } by {
     if sample < count {
-      timing.slots_never_go_back(entry.track, sample, count - 1)
+      timing.never_goes_back(entry.track, sample, count - 1)
     } else {
-      timing.slots_never_go_back(entry.track, count, sample)
+      timing.never_goes_back(entry.track, count, sample)
     }
   }
 }
