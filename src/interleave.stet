@@ -73,7 +73,6 @@ pub fn interleave(tracks: [Track]) -> List<Chunk> {
   var queue = first_samples(tracks), chunks = List<Chunk>()
   while queue.peek() is some(Waiting { track, slot }) {
     invariant is_start_of_merge(chunks, tracks) and is_heap(queue.items(), goes_first)
-    invariant playheads.size == tracks.size and sizes.size == tracks.size
     invariant every number in 0..tracks.size {
       playheads[number].track == tracks[number]
         and playheads[number].passed == samples_in(chunks, number)
@@ -148,7 +147,6 @@ fn delay_first(edit queue: Heap<Waiting>, delayed: Waiting) {
   spec items = queue.items()
   prove every i in 1..items.size { items[i].track != delayed.track }
 
-  proof is_an_order(items.with_item_at(0, delayed))
   queue.replace_first(delayed, goes_first)
 }
 
@@ -163,15 +161,12 @@ fn first_samples(tracks: [Track]) -> Heap<Waiting> {
 
   var queue = Heap<Waiting>()
   for number, track in tracks {
-    invariant is_heap(queue.items(), goes_first)
-    invariant every waiting in queue.items() { is_next(waiting, [], tracks) }
     invariant every other in 0..tracks.size {
       times_queued(queue.items(), other)
         == if other < number and tracks[other].sizes.size > 0 { 1 } else { 0 }
     }
 
     slot = Playhead(track).slot() else continue
-    proof is_an_order(queue.items() + [Waiting { track: u8(number), slot }])
     queue.push(Waiting { track: u8(number), slot }, goes_first)
   }
 

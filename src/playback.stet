@@ -122,8 +122,6 @@ fn end_of_samples(entry: Entry, count: u32) -> Size {
 
   prove every later in chunk..entry.chunks.sample_counts.size {
     entry.chunks.first_sample(later) >= count
-  } by {
-    runs.sum_first_grows(expand(entry.chunks.sample_counts.runs), chunk, later)
   }
 
   Int(end)

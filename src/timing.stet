@@ -79,8 +79,6 @@ pub fn Playhead.pass(edit self, slot: Slot) {
   // At an odd rate, the next slot may begin between two ticks.
   end_tick = ((slot + 1) * @track.ticks_per_second + 1) / 2
   while @ticks < end_tick and not @durations.is_at_end() {
-    invariant @track == old @track and old @passed <= @passed <= @track.durations.size
-    invariant @durations.unread() == expand(@track.durations.runs)[@passed..]
     invariant @ticks == tick_of(@track, @passed)
     invariant @passed == old @passed or tick_of(@track, @passed - 1) < end_tick
 

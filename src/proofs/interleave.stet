@@ -16,8 +16,6 @@ spec fn is_next(waiting: Waiting, chunks: [Chunk], tracks: [Track]) -> Bool {
     and comes_after(waiting.slot, waiting.track, chunks, tracks)
 }
 
-proof fn is_an_order(queue: [Waiting]) { claim is_strict_weak_order(queue, goes_first) }
-
 proof fn first_is_earliest(queue: [Waiting]) {
   require is_heap(queue, goes_first)
   claim every waiting in queue { not goes_first(waiting, queue[0]) }

@@ -41,6 +41,7 @@ proof fn due_samples_come_first(
   claim has_due(entry, entries, downloaded)
     == has_first(entry, count, entry.chunks.sample_counts.size, downloaded)
 
+  // Slots never go back, so the last sample that's due and the first that isn't settle the rest.
   prove every sample in 0..entry.track.sizes.size {
     is_due(slot_of(entry.track, sample), entries) == (sample < count)
   } by {

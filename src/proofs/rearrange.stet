@@ -66,9 +66,6 @@ proof fn is_inside_chunk(entry: Entry, chunk: Int, sample: Int) {
     <= entry.sample_start(chunk, sample)
     <= entry.sample_end(chunk, sample)
   claim entry.sample_end(chunk, sample) <= entry.chunks.start_of(chunk) + entry.chunk_size(chunk)
-
-  sizes = expand(entry.track.sizes.runs)
-  runs.sum_first_grows(sizes, sample + 1, entry.chunks.first_sample(chunk + 1))
 }
 
 // Whether one list has, at `at`, the `size` items that another has at `other_at`.
