@@ -13,11 +13,11 @@
 ## Other rules
 - Time is cut into *slots* of half a second, counted from time 0, whenever the recording begins. A
   sample belongs to the slot in which it starts, so one at exactly 0.5 s is in the second.
-- The *opening* is the first slot that holds a sound or picture sample. Playback waits for samples of
-  every kind in it or before it. A track that begins in a later slot doesn't hold it up, even if
+- The *opening* is the first slot that holds a sound or picture sample. Playback waits for samples
+  of every kind in it or before it. A track that begins in a later slot doesn't hold it up, even if
   that's the only sound.
-- Within a slot, samples are stored track by track, the lower track first whatever its kind, and each
-  track's in their own order.
+- Within a slot, samples are stored track by track, the lower track first whatever its kind, and
+  each track's in their own order.
 - Neighboring samples of one track share a chunk, also across slots, and neighboring runs of one
   value are joined.
 - Offsets are widened one by one. A track's table has its narrow offsets and then its wide ones, so
