@@ -41,9 +41,9 @@ that nothing crashes, each is about the runs that finish.
   the end of the first half second that has sound or picture, and one byte fewer wouldn't. So if
   there's any sound or picture, they hold some. The report's count of wide offsets and its size for
   the output are right too.
-- **No file crashes the opening,** short of running out of memory. If it's accepted, each track's
-  tables agree, no sample or chunk is empty, and the chunks are inside the data box and share no
-  byte. If it's refused, none of the output is written.
+- **No file causes a crash while it's opened,** short of running out of memory. If it's accepted,
+  each track's tables agree, no sample or chunk is empty, and the chunks are inside the data box and
+  share no byte. If it's refused, none of the output is written.
 - **Samples are copied in pieces.** No read or write of them is larger than a piece.
 - **Files are only written by a save,** unless the output is a stream, such as standard output. No
   save begins until the input has been checked and the output planned.
