@@ -1,14 +1,19 @@
 # Notes
 
 ## Rules that must always hold
-1. Every sample keeps its bytes, its track and its time. None is lost or added.
+1. Without options, every sample keeps its bytes, its track and its time. None is lost or added.
 2. The index comes first, and no sample is stored after one from a later half second.
 3. An offset is wide only when a narrow one can't reach, counting the index's own size.
-4. Running the command on its own output changes nothing.
+4. Running the command on its own output, with no options, changes nothing.
 5. A damaged recording is refused with a reason, and a run that fails leaves my files as they were.
 6. A recording of any size is copied in small pieces, and its samples are never all in memory.
 7. The bytes reported hold the index and everything up to the end of the opening, and one byte fewer
    wouldn't.
+8. An excerpt has exactly the samples that the rules below keep, with their bytes and tracks. Its
+   tracks stay exactly in step: every sample that isn't carried in goes back by the same time.
+9. Excerpts that meet, such as 0 to 60 and 60 to 120, share no sound sample and lose none between
+   them.
+10. Making an excerpt never changes its input.
 
 ## Other rules
 - Time is cut into *slots* of half a second, counted from time 0, whenever the recording begins. A
@@ -31,3 +36,24 @@
   the next run saves that output. On a pipe that nobody is reading, Ctrl-C takes 5 seconds.
 - Standard output may not be redirected to the input. That's refused before anything is written.
 - On standard output, a failure while copying leaves a partial recording, and a nonzero exit code.
+
+### Excerpts
+- Any of `--from`, `--to` and `--without` makes the output an *excerpt*, even `--from 0`.
+- A TIME is whole seconds from the input's time 0, up to 4294967295, in one to three fields. The
+  first has any number of digits, as in `90:00`. Each later one has two, and is under 60.
+- `--from` is 0 if it's left out. Without `--to` there's no end, and `--to` may be past the
+  recording's end. If either is repeated, the last one counts.
+- A sample is kept if its kind isn't left out, and it starts at or after `--from` and before `--to`.
+  Its time goes back by `--from`.
+- A picture or chapter sample that starts before `--from` and ends after it is *carried in*. It
+  plays at 0, and loses the part of its duration before `--from`. One that would last beyond `--to`
+  is shortened to end there. A sample ends at its start plus its duration, the last one too.
+- Sound is never carried in or shortened.
+- Every track keeps its position, kind and tick rate. One with no samples gets a first time of 0.
+- An excerpt is laid out like any other output, by its new times.
+- In the report, "before" and the unused bytes are about the whole input. The last line counts the
+  samples of every kind, with those that were carried in.
+- These are refused with exit code 2 before anything is written, in this order: a wrong TIME or
+  KIND, or a `--to` that's no later than `--from`; an output that's the input under any name, even
+  standard output; and an excerpt with no sound or picture sample. Damage anywhere in the recording
+  is found before the last of those, and gives exit code 1.
