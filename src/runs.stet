@@ -89,6 +89,34 @@ pub fn Runs.push(edit self, value: u32, count: Count = 1) {
   @total += u64(count) * value
 }
 
+// Adds another table's values, from `start` up to `end`, a run at a time.
+pub fn Runs.extend(edit self, other: Runs, start: u32, end: u32) {
+  proved require start <= end <= other.size and @size + end - start <= max_size
+  claim expand(@runs) == expand(old @runs) + expand(other.runs)[start..end]
+  claim if (old self).has_no_zero() and other.has_no_zero() { @has_no_zero() }
+
+  var values = other.reader(), at = start
+  _ = values.sum_next(start)
+  while at < end {
+    invariant start <= at <= end and values.unread() == expand(other.runs)[at..]
+    invariant expand(@runs) == expand(old @runs) + expand(other.runs)[start..at]
+    invariant if (old self).has_no_zero() and other.has_no_zero() { @has_no_zero() }
+
+    run = values.next_run(end - at)
+    @push(run.value, run.count)
+    at += run.count
+  }
+}
+
+// Returns the sum of the values before the one at `end`.
+pub fn Runs.sum_before(self, end: u32) -> u64 {
+  proved require end <= @size
+  claim result == sum_first(expand(@runs), end)
+
+  var values = @reader()
+  values.sum_next(end)
+}
+
 // Reads a table's values in order, without expanding it.
 pub type Reader {
   rest: [Run],

@@ -37,3 +37,29 @@ test "the fullest table doesn't overflow" {
   var values = table.reader()
   expect table.total == 0xffff_fffe_0000_0001 and values.sum_next(max_size) == table.total
 }
+
+test "any stretch of a table can be copied" (pushes: List<(SmallValue, SmallCount)>, a: u8, b: u8) {
+  var table = Runs.new(), plain = List<u32>()
+  for (value, count) in pushes {
+    table.push(value, count)
+    plain.grow_by(count, value)
+  }
+
+  end = u32(a) % (table.size + 1)
+  start = u32(b) % (end + 1)
+  expect table.sum_before(end) == plain[..end].sum()
+
+  var copied = Runs.new(), expected = Runs.new()
+  copied.push(1)
+  copied.extend(table, start, end)
+  expected.push(1)
+  for value in plain[start..end] { expected.push(value) }
+  expect copied == expected
+}
+
+test "billions of values are copied at once" {
+  var table = Runs.new(), copied = Runs.new()
+  table.push(7, count: max_size)
+  copied.extend(table, 1, max_size - 1)
+  expect copied.runs == [Run { count: max_size - 2, value: 7 }]
+}

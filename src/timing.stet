@@ -43,7 +43,7 @@ pub proof fn never_goes_back(track: Track, earlier: Int, later: Int) {
   claim slot_of(track, earlier) <= slot_of(track, later)
 }
 
-// A position in a track, which moves on by whole slots.
+// A position in a track, which only moves forward.
 pub type Playhead {
   pub readonly track: read Track,
   pub readonly passed: u32 = 0,  // How many samples are behind it.
@@ -69,15 +69,23 @@ pub fn Playhead.slot(self) -> Slot? {
   2 * i128(@ticks) / @track.ticks_per_second
 }
 
-// Moves past the samples in this slot and any earlier one. It takes them a run at a time, since a
-// slot may hold billions.
+// Moves past the samples in this slot and any earlier one.
 pub fn Playhead.pass(edit self, slot: Slot) {
   claim @track == old @track and @passed >= old @passed
   claim @passed == old @passed or slot_of(@track, @passed - 1) <= slot
   claim @passed == @track.durations.size or slot_of(@track, @passed) > slot
 
   // At an odd rate, the next slot may begin between two ticks.
-  end_tick = ((slot + 1) * @track.ticks_per_second + 1) / 2
+  @pass_until(((slot + 1) * @track.ticks_per_second + 1) / 2)
+}
+
+// Moves past the samples that start before a tick. It takes them a run at a time, since there may
+// be billions.
+pub fn Playhead.pass_until(edit self, end_tick: i128) {
+  claim @track == old @track and @passed >= old @passed
+  claim @passed == old @passed or tick_of(@track, @passed - 1) < end_tick
+  claim @passed == @track.durations.size or tick_of(@track, @passed) >= end_tick
+
   while @ticks < end_tick and not @durations.is_at_end() {
     invariant @ticks == tick_of(@track, @passed)
     invariant @passed == old @passed or tick_of(@track, @passed - 1) < end_tick

@@ -52,3 +52,11 @@ test "billions of samples are passed at once, up to the latest time that there c
   playhead.pass(last_slot)
   expect playhead.slot() is none
 }
+
+test "a playhead stops at the first sample that doesn't start before a tick" {
+  (tick, passed) = each((0, 0), (5, 0), (6, 1), (9, 2), (10, 5), (99, 5))
+  track = track_of(1, 5, [(2, 2), (2, 0), (1, 7)])
+  var playhead = Playhead(track)
+  playhead.pass_until(tick)
+  expect playhead.passed == passed
+}
