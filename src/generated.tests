@@ -1,5 +1,7 @@
 // Makes small recordings from a seed, and lays them out in the untidy ways that FORMAT.md allows.
 import random { Rng }
+import ./excerpt { Excerpt }
+import ./index { Kind }
 import ./plain { Chunk, Sample, Track, box, file_of, index_box }
 
 pub data Generated {
@@ -16,6 +18,19 @@ pub fn from_seed(seed: u32) -> Generated {
   var tracks = List<Track>()
   for _ in 0..rng.below(5) { tracks.push(any_track(edit rng)) }
   any_layout(tracks, edit rng)
+}
+
+// Returns excerpts that begin and end among a recording's samples, and some that miss them.
+pub fn excerpts(seed: u32) -> List<Excerpt> {
+  var rng = random.new(~seed)
+  List.filled_by(5, from => {
+    length = rng.below(5)
+    Excerpt {
+      from: u32(from),
+      to: if length == 0 { none } else { u32(from + length) },
+      without: Kind.all.filter(_ => rng.below(6) == 0),
+    }
+  })
 }
 
 // The numbers are small, so that ties and runs are common.

@@ -54,6 +54,12 @@ pub fn Entry.is_consistent(self) -> Bool {
 // The total size of the samples before this one.
 pub spec fn Track.bytes_before(self, sample: Int) -> Int { sum_first(expand(@sizes.runs), sample) }
 
+// Whether its sizes are those of another track's samples, from that one's number `first` on.
+pub spec fn Track.has_sizes_from(self, other: Track, first: Int) -> Bool {
+  0 <= first <= first + @sizes.size <= other.sizes.size
+    and expand(@sizes.runs) == expand(other.sizes.runs)[first..first + @sizes.size]
+}
+
 pub spec fn Track.has_sound_or_picture(self) -> Bool {
   @kind is :sound | :picture and @sizes.size > 0
 }

@@ -1,5 +1,6 @@
 // A slow and obvious version of the program, for other tests to compare with. It follows SPEC.md
 // and FORMAT.md, and calls none of the program's code.
+import ./excerpt { Excerpt }
 
 pub data Sample { duration: Int, bytes: List<u8> }
 
@@ -99,6 +100,30 @@ pub fn rearranged(tracks: [Track], reach: Int = 0xffff_ffff) -> List<u8> {
     if file.size - data.size == data_start { return file }
     data_start = file.size - data.size
   }
+}
+
+// Returns the tracks of an excerpt, by asking of each sample whether it's kept.
+pub fn excerpt_of(tracks: [Track], excerpt: Excerpt) -> List<Track> {
+  tracks.map(track => {
+    var kept = Track { ..track, first_tick: 0, samples: [] }
+    if excerpt.without.any(kind => Int(kind) == track.kind) { return kept }
+
+    from = excerpt.from * track.ticks_per_second
+    to = excerpt.to.map(seconds => seconds * track.ticks_per_second)
+    is_sound = track.kind == 0
+    for number, sample in track.samples {
+      var start = track.first_tick + track.samples[..number].sum(earlier => earlier.duration)
+      var end = start + sample.duration
+      if not is_sound and start < from < end { start = from }
+      if start < from or (to is some(limit) and start >= limit) { continue }
+      if not is_sound and to is some(limit) and end > limit { end = limit }
+
+      if kept.samples.is_empty() { kept.first_tick = start - from }
+      kept.samples.push(Sample { ..sample, duration: end - start })
+    }
+
+    kept
+  })
 }
 
 // Lists the samples up to the end of the first slot that has sound or picture, if any does.

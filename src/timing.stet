@@ -47,7 +47,7 @@ pub proof fn never_goes_back(track: Track, earlier: Int, later: Int) {
 pub type Playhead {
   pub readonly track: read Track,
   pub readonly passed: u32 = 0,  // How many samples are behind it.
-  ticks: u64,                    // When the next one plays.
+  pub readonly ticks: u64,       // When the next one plays.
   durations: Reader,
 }
   claim @passed <= @track.durations.size

@@ -1,0 +1,73 @@
+import ./generated
+import ./plain
+import ./recording
+import ./runs { Count, max_size }
+
+// A table's runs, each a count and a value.
+type Pairs = List<(Count, u32)>
+
+fn track_of(kind: Kind, ticks_per_second: index.TickRate, first_tick: u32, pairs: Pairs) -> Track {
+  var track = Track { kind, ticks_per_second, first_tick, durations: Runs.new(), sizes: Runs.new() }
+  for (count, duration) in pairs {
+    track.durations.push(duration, count)
+    track.sizes.push(1, count)
+  }
+
+  track
+}
+
+// Expects that the cut begins at that sample of the track, and has these times.
+fn expect_cut(excerpt: Excerpt, track: Track, first_sample: u32, first_tick: u32, pairs: Pairs) {
+  expected = track_of(track.kind, track.ticks_per_second, first_tick, pairs)
+  expect excerpt.cut(track) == Cut { track: expected, first_sample }
+}
+
+test "sound that straddles the start is left out, and sound that straddles the end stays whole" {
+  expect_cut(Excerpt { from: 1, to: 2 }, track_of(:sound, 10, 0, [(9, 4)]), 3, 2, [(2, 4)])
+}
+
+test "a picture or a chapter is carried in, and shortened at the end" {
+  kind = each(Kind.picture, Kind.chapters)
+  excerpt = Excerpt { from: 1, to: 2 }
+  expect_cut(excerpt, track_of(kind, 10, 0, [(9, 3)]), 3, 0, [(1, 2), (2, 3), (1, 2)])
+  expect_cut(excerpt, track_of(kind, 10, 0, [(1, 99)]), 0, 0, [(1, 10)])
+  expect_cut(Excerpt { from: 1 }, track_of(kind, 10, 0, [(1, 99)]), 0, 0, [(1, 89)])
+}
+
+test "a sample that ends at the start, or starts at the end, is left out" {
+  track = track_of(each(Kind.all), 1, 0, [(1, 5), (2, 0), (1, 5), (2, 0), (1, 5)])
+  expect_cut(Excerpt { from: 5, to: 10 }, track, 1, 0, [(2, 0), (1, 5)])
+}
+
+test "a track with no samples left gets a first time of 0" {
+  kind = each(Kind.all)
+  excerpt = each(Excerpt { to: 3 }, Excerpt { from: 5 }, Excerpt { without: [kind] })
+  expect excerpt.cut(track_of(kind, 2, 6, [(4, 1)])).track == track_of(kind, 2, 0, [])
+  expect excerpt.cut(track_of(kind, 2, 6, [])).track == track_of(kind, 2, 0, [])
+}
+
+test "billions of samples are cut at once, at the highest rate and the latest time" {
+  // Each sample starts one tick before a whole second.
+  track = track_of(:picture, max_size, max_size - 1, [(max_size, max_size)])
+  late = Excerpt { from: max_size - 1, to: max_size }
+  expect_cut(late, track, max_size - 2, 0, [(1, max_size - 1), (1, 1)])
+  expect_cut(Excerpt { from: max_size }, track, max_size - 1, 0, [(1, max_size - 1)])
+  expect_cut(Excerpt {}, track, 0, max_size - 1, [(max_size, max_size)])
+}
+
+test "without an end, samples after the latest TIME are kept" {
+  track = track_of(:sound, 1, max_size - 1, [(3, max_size)])
+  expect_cut(Excerpt { from: max_size }, track, 1, max_size - 1, [(2, max_size)])
+}
+
+fn tracks_in(file: [u8]) -> List<Track> {
+  recording.open(file.size, (at, edit into) => plain.read_at(file, at, edit into)).tracks()
+}
+
+test "the tracks are the plain version's" (seed: u32) {
+  made = generated.from_seed(seed)
+  for excerpt in generated.excerpts(seed) {
+    expected = tracks_in(plain.rearranged(plain.excerpt_of(made.tracks, excerpt)))
+    expect tracks_in(made.file).map(track => excerpt.cut(track).track) == expected
+  }
+}
