@@ -7,7 +7,7 @@ import io
 import sockets
 import ./damage { Damage }
 import ./plan { Plan }
-import ./rearrange { Job, Report }
+import ./rearrange { Job, NothingToPlay, Report }
 
 // The only way that a file is changed is by a save, which replaces all of it or nothing.
 claim never uses files except [
@@ -97,6 +97,8 @@ fn main() -> u8 {
       Damage(damage) => io.report(1, "index-to-front: {options.input}: {damage.message}")
       PrintsIntoInput(_) =>
         io.report(2, "index-to-front: {options.input}: it's also standard output")
+      NothingToPlay(_) =>
+        io.report(2, "index-to-front: {options.input}: the excerpt has nothing to play")
       io.Error(error) => io.report(2, "index-to-front: {error}")
     }
   }

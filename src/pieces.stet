@@ -35,14 +35,20 @@ pub spec fn bytes_in(chunks: [Chunk], track: Int) -> Int {
   chunks.sum(chunk => if chunk.track == track { chunk.size } else { 0 })
 }
 
+// The offset of each of a track's bytes, apart from those at its start that are skipped.
+pub spec fn offsets_of(track: Int, sources: [List<Span>], skipped: [Size]) -> [Int] {
+  offsets = offsets_in(sources.get(track) else [])
+  offsets[min(skipped.get(track) else 0, offsets.size)..]
+}
+
 // Where in the input each byte of the output's chunks comes from. A chunk has its track's next
 // bytes.
-pub spec fn origins_of(order: [Chunk], sources: [List<Span>]) -> [Int] {
+pub spec fn origins_of(order: [Chunk], sources: [List<Span>], skipped: [Size]) -> [Int] {
   last = order.last() else return []
   earlier = order[..order.size - 1]
-  offsets = offsets_in(sources.get(last.track) else [])
+  offsets = offsets_of(last.track, sources, skipped)
   start = min(bytes_in(earlier, last.track), offsets.size)
-  origins_of(earlier, sources) + offsets[start..min(start + last.size, offsets.size)]
+  origins_of(earlier, sources, skipped) + offsets[start..min(start + last.size, offsets.size)]
 }
 
 pub spec fn byte_at(file: [u8], offset: Int) -> u8 { file.get(offset) else 0 }
@@ -51,9 +57,11 @@ pub spec fn bytes_at(file: [u8], offsets: [Int]) -> [u8] {
   offsets.map(offset => byte_at(file, offset))
 }
 
-// `sources` has each track's chunks in the input, and `order` has the chunks of the output.
+// `sources` has each track's chunks in the input, and `skipped` has how many of its first bytes to
+// leave unread. `order` has the chunks of the output.
 pub fn copy_samples<E>(
   sources: [List<Span>],
+  skipped: [Size],
   order: [Chunk],
   max_piece_size: PieceSize,
   edit transcript: Transcript,
@@ -62,36 +70,53 @@ pub fn copy_samples<E>(
 ) {
   claim every file: List<u8> {
     if succeeds and transcript.agrees_with(file) {
-      transcript.written == old transcript.written + bytes_at(file, origins_of(order, sources))
+      transcript.written
+        == old transcript.written + bytes_at(file, origins_of(order, sources, skipped))
     }
   }
 
-  claim if succeeds { origins_of(order, sources).size == interleave.size_of(order) }
+  claim if succeeds {
+    origins_of(order, sources, skipped).size == interleave.size_of(order)
+  }
+
   claim before Transcript.read(_, _, into, _) { into.size <= max_piece_size }
   claim before Transcript.write(_, bytes, _) { bytes.size <= max_piece_size }
 
-  var unread = sources.map(chunks => Source { chunks })
+  var unread = List.filled_by(sources.size, track => Source.new(sources[track], skipped[track]))
   var piece = Piece.new(max_piece_size)
   for i, chunk in order {
     invariant every track in 0..sources.size {
-      has_used(unread[track], sources[track], bytes_in(order[..i], track))
+      has_used(unread[track], offsets_of(track, sources, skipped), bytes_in(order[..i], track))
     }
 
     invariant every file: List<u8> {
       if transcript.agrees_with(file) {
         piece.after(transcript.written, file)
-          == old transcript.written + bytes_at(file, origins_of(order[..i], sources))
+          == old transcript.written + bytes_at(file, origins_of(order[..i], sources, skipped))
       }
     }
 
     edit source = unread[chunk.track]
     spec offsets = source.unread()
     piece.copy_next(chunk.size, edit source, edit transcript, read_at, write)
-    prove origins_of(order[..i + 1], sources)
-      == origins_of(order[..i], sources) + offsets[..chunk.size]
+    prove origins_of(order[..i + 1], sources, skipped)
+      == origins_of(order[..i], sources, skipped) + offsets[..chunk.size]
   }
 
   if piece.size > 0 { piece.flush(edit transcript, read_at, write) }
+}
+
+fn Source.new(chunks: [Span], skipped: Size) -> Source {
+  claim has_used(result, offsets_in(chunks), skipped)
+
+  var source = Source { chunks }, left = skipped
+  while left > 0 {
+    invariant has_used(source, offsets_in(chunks), skipped - left)
+
+    left -= source.next(left).size()
+  }
+
+  source
 }
 
 // Takes the track's next bytes, stopping early at the end of an input chunk.

@@ -3,11 +3,17 @@ import ./plain
 data Copied { reads: List<Text>, writes: List<Text> }
 
 // Copies two tracks, "abcdef" and "XYZ", taking two bytes and one byte in turn.
-fn copied(file: Str, sources: [List<Span>], max_piece_size: PieceSize) -> Copied {
+fn copied(
+  file: Str,
+  sources: [List<Span>],
+  max_piece_size: PieceSize,
+  skipped: List<Size> = [0, 0],
+) -> Copied {
   order = List.filled_by(6, i => Chunk { track: u8(i % 2), sample_count: 1, size: 2 - i % 2 })
   var reads = List<Text>(), writes = List<Text>(), transcript = Transcript.new()
   copy_samples(
     sources,
+    skipped,
     order,
     max_piece_size,
     edit transcript,
@@ -44,4 +50,11 @@ test "pieces of any size give the same bytes, and read each of them once" {
   expect result.writes == "abXcdYefZ".bytes.chunks(size).map(piece => piece.utf8_lossy())
   expect result.reads.all(bytes => bytes.size <= size)
   expect result.reads.join("").bytes.sorted() == "XYZabcdef".bytes
+}
+
+test "bytes that are skipped or left over aren't read" {
+  // The skips end inside one track's second chunk, and at the end of the other's first.
+  sources: List<List<Span>> = [[span(0, 2), span(2, 11)], [span(11, 13), span(13, 17)]]
+  expect copied("...abcdef....XYZ.", sources, 99, skipped: [3, 2])
+    == Copied { reads: ["abcdef", "XYZ"], writes: ["abXcdYefZ"] }
 }

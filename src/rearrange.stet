@@ -1,9 +1,10 @@
 // The whole job, from one recording to another. It uses no ports.
 part proofs/rearrange
 
+import ./excerpt { Excerpt }
 import ./index { Entry, Track }
 import ./interleave { Chunk, samples_in, size_of }
-import ./pieces { bytes_in, offsets_in, origins_of }
+import ./pieces { bytes_in, offsets_in, offsets_of, origins_of }
 import ./plan { Place, Plan }
 import ./playback { can_start }
 import ./recording { Recording, Span }
@@ -14,18 +15,40 @@ import ./widening
 // How much of a file has to be downloaded before it can play.
 pub data Startup { bytes_needed: Size, file_size: Size }
 
+// How many of the input's samples an excerpt has.
+pub data Kept { samples: Size, out_of: Size }
+
 pub data Report {
   before: Startup,
   after: Startup,
   wide_offsets: Size,
   unused_bytes: Size,  // Those in the input's data box that belong to no sample.
+  kept: Kept?,
 }
 
+// An excerpt would have no sound or picture.
+pub data NothingToPlay {}
+
 // An input whose index has passed every check, and the plan for its output.
-pub type Job { input: Recording, output: Plan }
-  // The output has the input's tracks, with each sample's size and time.
-  claim @output.entries.size == @input.entries.size
-  claim every i, entry in @output.entries { entry.track == @input.entries[i].track }
+pub type Job {
+  input: Recording,
+  excerpt: Excerpt?,
+  // The sample of each of the input's tracks that the output's starts at.
+  first_samples: List<u32>,
+  output: Plan,
+}
+  // The output has the input's tracks, with each sample's size and time, or else just what the
+  // rules for an excerpt make of them.
+  claim @output.entries.size == @input.entries.size and @first_samples.size == @input.entries.size
+  claim every i, entry in @output.entries {
+    if @excerpt is some(wanted) {
+      wanted.gives(@input.entries[i].track, @first_samples[i], entry.track)
+    } else {
+      entry.track == @input.entries[i].track and @first_samples[i] == 0
+    }
+  }
+
+  claim @excerpt is none or any entry in @output.entries { entry.track.has_sound_or_picture() }
 
 // The command always uses the default reach, and the default size of a piece below. Tests shrink
 // them, so that small files reach every case.
@@ -33,20 +56,49 @@ pub fn prepare<E>(
   file_size: Size,
   read_at: fn(Size, edit [u8]) fails E,
   narrow_reach: u32 = widening.narrow_reach,
+  excerpt: Excerpt? = none,
 ) -> Job {
+  claim if succeeds { result.excerpt == excerpt }
+
   input = recording.open(file_size, read_at)
-  output = Plan(input.tracks(), narrow_reach)
-  Job { input, output }
+  (tracks, first_samples) = if excerpt is some(wanted) {
+    cut_tracks(input.entries, wanted)
+  } else {
+    (input.tracks(), List.filled(input.entries.size, u32(0)))
+  }
+
+  output = Plan(tracks, narrow_reach)
+  Job { input, excerpt, first_samples, output }
 }
 
-// Whether each sample has the same bytes in both files, where each one's index says that it is.
-spec fn has_same_samples(a: [u8], a_entry: Entry, b: [u8], b_entry: Entry) -> Bool {
+// Returns an excerpt's tracks, and the sample of the input's at which each starts.
+fn cut_tracks(entries: [Entry], wanted: Excerpt) -> (List<Track>, List<u32>) {
+  proved require index.is_valid(entries)
+
+  // It's refused just when the rules keep no sound or picture.
+  claim fails == every entry in entries {
+    every sample in 0..entry.track.sizes.size {
+      entry.track.kind is :chapters or not wanted.keeps(entry.track, sample)
+    }
+  }
+
+  cuts = entries.map(entry => wanted.cut(entry.track))
+  if cuts.all(cut => cut.track.kind is :chapters or cut.track.sizes.size == 0) {
+    fail NothingToPlay {}
+  }
+
+  (cuts.map(cut => cut.track), cuts.map(cut => cut.first_sample))
+}
+
+// Whether each of a's samples has the same bytes as b's that's `first` further on, where each
+// file's index says that they are.
+spec fn has_same_samples(a: [u8], a_entry: Entry, b: [u8], b_entry: Entry, first: Int) -> Bool {
   every a_chunk in 0..a_entry.chunks.sample_counts.size {
     every b_chunk in 0..b_entry.chunks.sample_counts.size {
       every sample in 0..a_entry.track.sizes.size {
-        if a_entry.chunks.holds(a_chunk, sample) and b_entry.chunks.holds(b_chunk, sample) {
+        if a_entry.chunks.holds(a_chunk, sample) and b_entry.chunks.holds(b_chunk, first + sample) {
           sample_in(a, a_entry, a_chunk, sample) is some(bytes)
-            and sample_in(b, b_entry, b_chunk, sample) == bytes
+            and sample_in(b, b_entry, b_chunk, first + sample) == bytes
         }
       }
     }
@@ -67,13 +119,13 @@ pub fn Job.write_output<E>(
   piece_size: pieces.PieceSize = pieces.piece_size,
 ) -> Transcript {
   // Whatever file the reads came from, the output is the new index and then a data box with the
-  // same samples.
+  // samples that it lists.
   claim every file: List<u8> {
     if succeeds and result.agrees_with(file) and @input.data_body.end <= file.size {
       result.written.starts_with(plan.header_bytes(@output.entries, size_of(@output.chunks)))
         and result.written.size == @output.data_start + size_of(@output.chunks)
         and every i, entry in @output.entries {
-          has_same_samples(result.written, entry, file, @input.entries[i])
+          has_same_samples(result.written, entry, file, @input.entries[i], @first_samples[i])
         }
     }
   }
@@ -81,18 +133,36 @@ pub fn Job.write_output<E>(
   var transcript = Transcript.new()
   header = @output.header()
   transcript.write(header, write)
-  pieces.copy_samples(@input.chunks, @output.chunks, piece_size, edit transcript, read_at, write)
+  skipped = @skipped_bytes()
+  pieces.copy_samples(
+    @input.chunks,
+    skipped,
+    @output.chunks,
+    piece_size,
+    edit transcript,
+    read_at,
+    write,
+  )
   prove every file: List<u8> {
     if transcript.agrees_with(file) and @input.data_body.end <= file.size {
       every i, entry in @output.entries {
-        has_same_samples(transcript.written, entry, file, @input.entries[i])
+        has_same_samples(transcript.written, entry, file, @input.entries[i], @first_samples[i])
       }
     }
   } by {
-    keeps_samples(self, file, transcript.written)
+    keeps_samples(self, skipped, file, transcript.written)
   }
 
   transcript
+}
+
+// Returns how many of each track's bytes come before the output's first sample.
+fn Job.skipped_bytes(self) -> List<Size> {
+  claim are_skipped(self, result)
+
+  List.filled_by(@first_samples.size, i => {
+    Int(@input.entries[i].track.sizes.sum_before(@first_samples[i]))
+  })
 }
 
 pub fn Job.report(self, file_size: Size) -> Report {
@@ -102,6 +172,8 @@ pub fn Job.report(self, file_size: Size) -> Report {
     and result.after.file_size == @output.data_start + size_of(@output.chunks)
   claim result.wide_offsets == plan.wide_count(@output.entries)
 
+  sample_bytes = @input.entries.sum(entry => Int(entry.track.sizes.total))
+  kept = Kept { samples: sample_count(@output.entries), out_of: sample_count(@input.entries) }
   Report {
     before: Startup {
       bytes_needed: playback.bytes_needed(@input.entries, @input.index_body.end),
@@ -112,9 +184,12 @@ pub fn Job.report(self, file_size: Size) -> Report {
       file_size: @output.data_start + @output.data_size(),
     },
     wide_offsets: @output.entries.sum(entry => entry.chunks.wide_offsets.size),
-    unused_bytes: @input.data_body.size() - @output.data_size(),
+    unused_bytes: @input.data_body.size() - sample_bytes,
+    kept: if @excerpt is none { none } else { kept },
   }
 }
+
+fn sample_count(entries: [Entry]) -> Size { entries.sum(entry => Int(entry.track.sizes.size)) }
 
 spec fn Startup.is_right_for(self, entries: [Entry], index_end: Int) -> Bool {
   can_start(entries, index_end, @bytes_needed)
@@ -125,6 +200,10 @@ pub fn Report.lines(self) -> List<Text> {
   var lines: List<Text> = ["before: {@before.describe()}", "after:  {@after.describe()}"]
   if @wide_offsets > 0 { lines.push("wide offsets: {@wide_offsets}") }
   if @unused_bytes > 0 { lines.push("unused bytes left out: {@unused_bytes}") }
+  if @kept is some(kept) {
+    lines.push("excerpt: kept {kept.samples} of {kept.out_of} samples")
+  }
+
   lines
 }
 

@@ -9,11 +9,12 @@ data Limits {
   piece_size: pieces.PieceSize = pieces.piece_size,
 }
 
-fn run(file: [u8], limits: Limits) -> (List<u8>, Report) {
+fn run(file: [u8], limits: Limits, wanted: Excerpt? = none) -> (List<u8>, Report) {
   job = prepare(
     file.size,
     (at, edit into) => plain.read_at(file, at, edit into),
     limits.narrow_reach,
+    wanted,
   )
   var output = List<u8>()
   _ = job.write_output(
@@ -142,4 +143,88 @@ test "as many tracks as the format allows" {
   })
 
   expect rearranged(plain.rearranged(tracks, reach: 0)) == plain.rearranged(tracks)
+}
+
+// Returns none if the excerpt is refused.
+fn excerpt_of(file: [u8], wanted: Excerpt, limits: Limits) -> (List<u8>, Report)? {
+  run(file, limits, wanted) catch NothingToPlay(_) { return none }
+}
+
+test "an excerpt is the plain version's, and a second run changes nothing" (
+  seed: u32,
+  from_end: u8,
+  piece_size: SmallPiece,
+) {
+  made = generated.from_seed(seed)
+  for wanted in generated.excerpts(seed) {
+    tracks = plain.excerpt_of(made.tracks, wanted)
+    narrow_reach = u32(max(plain.rearranged(tracks).size - from_end % 40, 0))
+    limits = Limits { narrow_reach, piece_size }
+    result = excerpt_of(made.file, wanted, limits)
+    expect (result is none) == tracks.all(track => track.kind == 2 or track.samples.is_empty())
+
+    (output, _) = result else continue
+    expect output == plain.rearranged(tracks, narrow_reach)
+    expect rearranged(output, limits) == output
+  }
+}
+
+test "an excerpt's report describes the whole input, and then the excerpt" (seed: u32) {
+  made = generated.from_seed(seed)
+  limits = Limits { piece_size: 64 }
+  for wanted in generated.excerpts(seed) {
+    (output, report) = excerpt_of(made.file, wanted, limits) else continue
+    expect report == Report {
+      before: Startup { bytes_needed: made.bytes_needed, file_size: made.file.size },
+      after: run(output, limits).1.before,
+      wide_offsets: 0,
+      unused_bytes: made.unused_bytes,
+      kept: Kept {
+        samples: plain.excerpt_of(made.tracks, wanted).sum(track => track.samples.size),
+        out_of: made.tracks.sum(track => track.samples.size),
+      },
+    }
+  }
+}
+
+test "an excerpt reads only the samples that it keeps" (seed: u32) {
+  made = generated.from_seed(seed)
+  for wanted in generated.excerpts(seed) {
+    var sizes = List<Size>()
+    job = prepare(
+      made.file.size,
+      (at, edit into) => read_and_count(made, edit sizes, at, edit into),
+      excerpt: wanted,
+    ) catch NothingToPlay(_) {
+      continue
+    }
+
+    _ = job.write_output(
+      (at, edit into) => read_and_count(made, edit sizes, at, edit into),
+      _ => {},
+      64,
+    )
+    tracks = plain.excerpt_of(made.tracks, wanted)
+    expect sizes.sum() == tracks.sum(track => track.samples.sum(sample => sample.bytes.size))
+  }
+}
+
+test "excerpts that meet have each sound sample once" (seed: u32) {
+  made = generated.from_seed(seed)
+  parts = [
+    Excerpt { to: 1 },
+    Excerpt { from: 1, to: 2 },
+    Excerpt { from: 2, to: 4 },
+    Excerpt { from: 4 },
+  ]
+  var joined = List.filled(made.tracks.size, List<plain.Sample>())
+  for wanted in parts {
+    (output, _) = excerpt_of(made.file, wanted, Limits { piece_size: 64 }) else continue
+    parsed = plain.parse(output) else panic("the output isn't a recording")
+    for number, track in parsed.tracks { joined[number].extend(track.samples) }
+  }
+
+  for number, track in made.tracks {
+    if track.kind == 0 { expect joined[number] == track.samples }
+  }
 }

@@ -6,8 +6,8 @@ spec fn Source.unread(self) -> [Int] {
   range_list(first.start + @used, first.end) + offsets_in(@chunks[1..])
 }
 
-spec fn has_used(source: Source, chunks: [Span], count: Int) -> Bool {
-  0 <= count <= offsets_in(chunks).size and source.unread() == offsets_in(chunks)[count..]
+spec fn has_used(source: Source, offsets: [Int], count: Int) -> Bool {
+  0 <= count <= offsets.size and source.unread() == offsets[count..]
 }
 
 // Whether the part puts each of its bytes where `origins` wants it.
