@@ -42,7 +42,7 @@
 - A TIME is whole seconds from the input's time 0, up to 4294967295, in one to three fields. The
   first has any number of digits, as in `90:00`. Each later one has two, and is under 60.
 - `--from` is 0 if it's left out. Without `--to` there's no end, and `--to` may be past the
-  recording's end. If either is repeated, the last one counts.
+  recording's end. Giving either twice is refused.
 - A sample is kept if its kind isn't left out, and it starts at or after `--from` and before `--to`.
   Its time goes back by `--from`.
 - A picture or chapter sample that starts before `--from` and ends after it is *carried in*. It

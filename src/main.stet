@@ -1,11 +1,14 @@
-// index-to-front INPUT OUTPUT
+// index-to-front [--from TIME] [--to TIME] [--without KIND]... INPUT OUTPUT
 //
 // Connects the rearranging to files, and turns its failures into messages and exit codes.
 import cli
 import file_changes { Writer, save_by_writer }
 import io
 import sockets
+import ./clock_time { Time }
 import ./damage { Damage }
+import ./excerpt { Excerpt }
+import ./index { Kind }
 import ./plan { Plan }
 import ./rearrange { Job, NothingToPlay, Report }
 
@@ -24,29 +27,58 @@ claim before sockets.until_signal(_, _, _) { Plan.new returned _ }
 claim before io.save_or_print(_, _) { Plan.new returned _ }
 claim before save_by_writer(_, _, _) { Plan.new returned _ }
 
-// Moves a recording's index to the front, and interleaves its tracks by time.
+// Moves a recording's index to the front, and interleaves its tracks by time. With any option, it
+// writes an excerpt, which can't replace INPUT.
 data Options {
+  from: Time?,             // start at this time, in whole seconds: 90, 1:30 or 0:01:30
+  to: Time?,               // end at this time
+  without: List<Kind>,     // leave out every sample of this kind
   input: cli.File,         // the recording to read
   output: cli.FileOrDash,  // where to write it, which may be INPUT, or - for standard output
 }
+  where to is none or (from?.seconds else 0) < (to?.seconds else 0),
+    "--to has to be later than --from"
 
-Options is cli.Cli { input as "INPUT", output as "OUTPUT" }
+Options is cli.Cli {
+  from as "--from TIME",
+  to as "--to TIME",
+  without as "--without KIND",
+  input as "INPUT",
+  output as "OUTPUT"
+}
+
+fn Options.excerpt(self) -> Excerpt? {
+  if @from is none and @to is none and @without.is_empty() { return none }
+  Excerpt { from: @from?.seconds else 0, to: @to?.seconds, without: @without }
+}
 
 // Standard output was redirected to the input, which would be overwritten or added to as it's read.
 data PrintsIntoInput {}
 
+// The output is the input, so saving an excerpt would lose the rest of the recording.
+data ReplacesInput {}
+
 // A file is only replaced once all of the output is on disk, so the output may be the input.
-fn rearrange_file(input: Path, output: Path?) -> Report {
+fn rearrange_file(input: Path, output: Path?, wanted: Excerpt?) -> Report {
+  // An excerpt is only written once the output has been found not to be the input.
+  claim before save_by_writer(_, _, _) { wanted is none }
+  claim before io.save_or_print(path, _) { wanted is none or is_input(path, input) returned false }
+
   // This is asked first, since the name may lead to a newer file by the time that the input is
   // open.
-  is_in_place = io.is_same_file(input, output else "/dev/stdout")
+  is_in_place = is_input(output, input)
   file = io.open(input)
   opened = file.stat()
   if opened.kind is not :file { fail file.error(:not_file) }
+  if is_in_place and wanted is not none { fail ReplacesInput {} }
   if is_in_place and output is none { fail PrintsIntoInput {} }
 
   size = file.size()
-  job = rearrange.prepare(size, (at, edit into) => read_exactly(file, at, edit into))
+  job = rearrange.prepare(
+    size,
+    (at, edit into) => read_exactly(file, at, edit into),
+    excerpt: wanted,
+  )
   report = job.report(size)
 
   // A signal cancels the save, so that it removes its temporary file, which may be huge.
@@ -60,6 +92,10 @@ fn rearrange_file(input: Path, output: Path?) -> Report {
 
   if received is some(signal) { Signals.exit_with_signal(signal) }
   report
+}
+
+fn is_input(output: Path?, input: Path) -> Bool {
+  io.is_same_file(input, output else "/dev/stdout")
 }
 
 // This is called inside the save, so that a recording that's still being written isn't saved.
@@ -91,12 +127,18 @@ fn read_exactly(file: io.File, at: Size, edit into: [u8]) {
 }
 
 fn main() -> u8 {
-  options = cli.read<Options>("index-to-front") catch e { return cli.report(e) }
-  report = rearrange_file(options.input.path(), options.output.path()) catch failure {
+  options = cli.read<Options>("index-to-front", reject_repeats: true) catch e {
+    return cli.report(e)
+  }
+
+  wanted = options.excerpt()
+  report = rearrange_file(options.input.path(), options.output.path(), wanted) catch failure {
     return match failure {
       Damage(damage) => io.report(1, "index-to-front: {options.input}: {damage.message}")
       PrintsIntoInput(_) =>
         io.report(2, "index-to-front: {options.input}: it's also standard output")
+      ReplacesInput(_) =>
+        io.report(2, "index-to-front: {options.input}: an excerpt can't replace its input")
       NothingToPlay(_) =>
         io.report(2, "index-to-front: {options.input}: the excerpt has nothing to play")
       io.Error(error) => io.report(2, "index-to-front: {error}")

@@ -100,6 +100,7 @@ table Command | arguments: Str {
   in_place    | "in in"
   to_new_file | "in out"
   over_a_file | "in old"
+  excerpt     | "--from 1 --to 3 in old"
 }
 
 test "whatever fails, the output is the old file or the new one" with scenarios {
@@ -308,4 +309,177 @@ test "a track's chunk goes on across slots, until another track has a sample" wi
   }
 
   expect_printed(recording(used, 5, input), recording(used, 5, output), before: 320, after: 323)
+}
+
+// Makes a recording whose last tracks are `spare_tracks` sound tracks without samples.
+fn padded(used: [Track], spare_tracks: Size, layout: Layout) -> List<u8> {
+  tracks = used + List.filled(spare_tracks, track_of(""))
+  chunks = layout.chunks + List.filled(spare_tracks, List<(Int, Int)>())
+  recording(tracks, 0, Layout { ..layout, chunks })
+}
+
+// Expects exactly this output, and a report with this number of bytes needed and of samples kept.
+// The input has its index at the end.
+fn expect_excerpt(options: Str, input: [u8], output: [u8], after: Int, kept: Str) {
+  with_tool(() => {
+    write_file("upload.reel", input)
+    process = start_command("{options} upload.reel -")
+    expect process.wait_for_exit(1m) == 0 and process.stdout_bytes() == output
+    expect run_command("{options} upload.reel out").stderr.lines() == [
+      "before: playback starts after {input.size} of {input.size} bytes",
+      "after:  playback starts after {after} of {output.size} bytes",
+      "excerpt: kept {kept} samples",
+    ]
+
+    expect read_file_bytes("out") == output and read_file_bytes("upload.reel") == input
+    expect run_command("out out").exit_code == 0 and read_file_bytes("out") == output
+  })
+}
+
+const show_sound = "s0 s1 s2 s3 s4 s5 s6 s7 s8 s9 s10 s11"
+
+// Six seconds of sound, with a cover and three chapters.
+fn show(spare_tracks: Size) -> List<u8> {
+  used = [
+    timed(0, 2, 0, show_sound, []),
+    timed(1, 1, 0, "Cover", [6]),
+    timed(2, 10, 0, "Intro Talk Outro", [15, 20, 25]),
+  ]
+
+  padded(used, spare_tracks, Layout {
+    data: "s0s1s2s3s4s5s6s7s8s9s10s11CoverIntroTalkOutro",
+    chunks: [[(12, 20)], [(1, 46)], [(3, 51)]],
+    is_index_first: false,
+  })
+}
+
+test "an excerpt has its cover and its chapter's title" with scenarios {
+  used = [
+    timed(0, 2, 0, "s4 s5 s6 s7", []),
+    timed(1, 1, 0, "Cover", [2]),
+    timed(2, 10, 0, "Talk Outro", [15, 5]),
+  ]
+  output = Layout {
+    data: "s4CoverTalks5s6s7Outro",
+    chunks: [[(1, 294), (3, 305)], [(1, 296)], [(1, 301), (1, 311)]],
+  }
+
+  expect_excerpt("--from 2 --to 4", show(2), padded(used, 2, output), 305, "7 of 16")
+}
+
+test "an edition with only sound keeps the other tracks, empty" with scenarios {
+  used = [timed(0, 2, 0, show_sound, []), timed(1, 1, 0, "", []), timed(2, 10, 0, "", [])]
+  output = Layout { data: "s0s1s2s3s4s5s6s7s8s9s10s11", chunks: [[(12, 301)], [], []] }
+  options = "--without picture --without chapters"
+  expect_excerpt(options, show(5), padded(used, 5, output), 303, "12 of 16")
+}
+
+// Sound and picture that each have a sample across the end of the first second.
+fn straddling() -> List<u8> {
+  used = [
+    timed(0, 7, 0, "s0 s1 s2 s3 s4", [3, 3, 3, 3, 3]),
+    timed(1, 5, 0, "P0 P1 P2 P3 P4", [2, 2, 2, 2, 2]),
+  ]
+
+  data = "s0s1s2s3s4P0P1P2P3P4"
+  padded(used, 5, Layout { data, chunks: [[(5, 20)], [(5, 30)]], is_index_first: false })
+}
+
+test "at the end of an excerpt, a picture is shortened and sound stays whole" with scenarios {
+  used = [timed(0, 7, 0, "s0 s1 s2", [3, 3, 3]), timed(1, 5, 0, "P0 P1 P2", [2, 2, 1])]
+  output = Layout { data: "s0s1P0P1s2P2", chunks: [[(2, 324), (1, 332)], [(2, 328), (1, 334)]] }
+  expect_excerpt("--to 1", straddling(), padded(used, 5, output), 332, "6 of 10")
+}
+
+test "at the start of an excerpt, a picture is carried in and sound isn't" with scenarios {
+  used = [timed(0, 7, 2, "s3 s4", [3, 3]), timed(1, 5, 0, "P2 P3 P4", [1, 2, 2])]
+  output = Layout { data: "s3P2P3s4P4", chunks: [[(1, 316), (1, 322)], [(2, 318), (1, 324)]] }
+  expect_excerpt("--from 1", straddling(), padded(used, 5, output), 322, "5 of 10")
+}
+
+const high_rate = 0x7f7f_7f7f
+
+// 63 seconds of sound, whose ticks don't fit in 32 bits, and chapters and a picture near its end.
+fn long_show() -> List<u8> {
+  digits = List.filled_by(63, second => "{second % 10}")
+  used = [
+    Track { ..track_of(digits.join(" "), duration: high_rate), ticks_per_second: high_rate },
+    timed(2, 1, 0, "Over Mark Now Next", [60, 0, 2, 1]),
+    timed(1, 1, 61, "Late", [9]),
+  ]
+
+  data = digits.join("") + "OverMarkNowNextLate"
+  chunks: List<List<(Int, Int)>> = [[(63, 20)], [(4, 83)], [(1, 98)]]
+  padded(used, 3, Layout { data, chunks, is_index_first: false })
+}
+
+test "an excerpt's edges are exact, at a high rate too" with scenarios {
+  used = [
+    timed(0, high_rate, 0, "0 1", [high_rate, high_rate]),
+    timed(2, 1, 0, "Mark Now", [0, 2]),
+    timed(1, 1, 1, "Late", [1]),
+  ]
+
+  output = Layout { data: "0MarkNow1Late", chunks: [[(1, 311), (1, 319)], [(2, 312)], [(1, 320)]] }
+  expect_excerpt("--from 1:00 --to 0:01:02", long_show(), padded(used, 3, output), 319, "5 of 68")
+}
+
+test "an excerpt with nothing to play is refused, and nothing is written" with scenarios {
+  options = each("--from 63 --without picture", "--from 70", "--without sound --without picture")
+  with_tool(() => {
+    write_file("in", long_show())
+    refusal = failure(2, "in: the excerpt has nothing to play")
+    expect run_command("{options} in -") == refusal
+    expect run_command("{options} in old") == refusal and read_file_bytes("old") == "old".bytes
+    expect run_command("{options} in new") == refusal and read_file_bytes("new") is none
+  })
+}
+
+test "an excerpt can't replace its input" with scenarios {
+  options = each("--from 2", "--from 0", "--to 99", "--without chapters")
+  (input, output) = each(("in", "in"), ("in", "./in"), ("in", "link"), ("link", "in"))
+  with_tool(() => {
+    main_host().run_function(() => file_details.make_symlink("in", "link"))
+    write_file("in", show(2))
+    expect run_command("{options} {input} {output}")
+      == failure(2, "{input}: an excerpt can't replace its input")
+    expect read_file_bytes("in") == show(2)
+  })
+}
+
+test "a wrong option is named, and nothing is written" with scenarios {
+  (options, name) = each(
+    ("--from 0:5", "--from"),
+    ("--from 0:5 --from 1", "--from"),
+    ("--to 4294967296", "--to"),
+    ("--to 0", "--to"),
+    ("--from 60 --to 1:00", "--to"),
+    ("--from 2 --to 1", "--to"),
+    ("--without video --without sound", "--without"),
+  )
+
+  with_tool(() => {
+    result = run_command("{options} in {each("-", "new")}")
+    expect result.exit_code == 2 and result.stderr.starts_with("index-to-front: {name} ")
+    expect result.stdout == "" and read_file_bytes("new") is none
+  })
+}
+
+test "damage outside an excerpt is still refused" with scenarios {
+  options = each("--to 1", "--without picture", "--from 99")
+  used = [timed(0, 1, 0, "s0", []), timed(1, 1, 5, "P5", [])]
+  with_tool(() => {
+    layout = Layout { data: "s0P5", chunks: [[(1, 20)], [(1, 23)]], is_index_first: false }
+    write_file("in", recording(used, 0, layout))
+    expect run_command("{options} in -") == failure(1, "in: a chunk is outside the data box")
+  })
+}
+
+test "an excerpt's line comes last, and only gaps count as unused bytes" with scenarios {
+  layout = Layout { data: "s0s1gap", chunks: [[(2, 20)]], is_index_first: false }
+  with_tool(() => {
+    write_file("in", recording([track_of("s0 s1")], 0, layout))
+    expect run_command("--from 1 in out").stderr.lines()[2..]
+      == ["unused bytes left out: 3", "excerpt: kept 1 of 2 samples"]
+  })
 }

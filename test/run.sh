@@ -50,8 +50,17 @@ for stream in '- 1' '/dev/stdout 1' '/dev/fd/1 1' '/dev/fd/3 3'; do
     for name in in hard soft; do
       expect_exit 2 sh -c "\"\$PROGRAM\" $name $stream$redirect in"
       cmp expected in
+      expect_exit 2 sh -c "\"\$PROGRAM\" --to 1 $name $stream$redirect in"
+      expect_text err "an excerpt can't replace its input"
+      cmp expected in
     done
   done
+done
+
+for name in in hard soft "$PWD/in"; do
+  expect_exit 2 "$PROGRAM" --to 1 in "$name"
+  expect_text err "an excerpt can't replace its input"
+  cmp expected in
 done
 
 expect_exit 0 "$PROGRAM" --help
