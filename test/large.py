@@ -92,14 +92,17 @@ def start(*arguments):
     return subprocess.Popen([PROGRAM, *arguments], stdout=subprocess.PIPE, stderr=subprocess.PIPE)
 
 
-def check_output(path, tracks):
-    """Compares every byte of the output with what it should be, and returns the report."""
+def check_output(path, tracks, *options, skipped=0):
+    """Compares every byte of the output with what it should be, and returns the report.
+
+    Each of an excerpt's tracks begins after `skipped` of the input's samples.
+    """
     samples = in_slot_order(tracks)
     header = expected_header(tracks, samples)
-    process = start(path, "-")
+    process = start(*options, path, "-")
     assert process.stdout.read(len(header)) == header, "the header is wrong"
     for track_number, number, size in samples:
-        assert process.stdout.read(4) == mark(track_number, number), (track_number, number)
+        assert process.stdout.read(4) == mark(track_number, skipped + number), (track_number, number)
         for done in range(4, size, MIB):
             count = min(MIB, size - done)
             assert process.stdout.read(count) == bytes(count), (track_number, number)
@@ -134,6 +137,16 @@ def near_four_gib(excess):
 def widening():
     assert "wide offsets" not in check_output("huge", near_four_gib(0))
     assert "wide offsets: 10\n" in check_output("huge", near_four_gib(1))
+
+
+def excerpts_near_four_gib():
+    """The whole recording needs wide offsets, and these excerpts of it don't."""
+    tracks = near_four_gib(1)
+    later = [track._replace(sizes=track.sizes[1:]) for track in tracks]
+    assert "wide offsets" not in check_output("huge", later, "--from", "1", skipped=1)
+
+    earlier = [track._replace(sizes=track.sizes[:5]) for track in tracks]
+    assert "wide offsets" not in check_output("huge", earlier, "--to", "5")
 
 
 def input_with_wide_offsets():
@@ -171,8 +184,8 @@ def interruptions():
     assert b"changed" in process.stderr.read()
 
 
-def interruption_while_planning():
-    """Billions of samples, each in a slot of its own, take a while to put in order."""
+def write_endless():
+    """Billions of samples, each in a slot of its own, take minutes to put in order."""
     count = 2**32 - 1
     body = struct.pack(">BBII", 1, 0, 2, 0)
     for run in [(count, 1), (count, 1), (1, count)]:
@@ -183,12 +196,23 @@ def interruption_while_planning():
         file.seek(count, os.SEEK_CUR)
         file.write(box_header(b"indx", len(body)) + body)
 
+
+def interruption_while_planning():
+    write_endless()
     os.mkdir("planned")
     process = start("endless", "planned/out")
     time.sleep(0.5)
     process.send_signal(signal.SIGTERM)
     assert process.wait() == -signal.SIGTERM
     assert os.listdir("planned") == [], process.stderr.read()
+
+
+def minute_of_endless():
+    write_endless()
+    command = [PROGRAM, "--from", "596523:00:00", "--to", "596523:01:00", "endless", "-"]
+    result = subprocess.run(command, capture_output=True, check=True, timeout=10)
+    assert result.stdout.endswith(box_header(b"data", 120) + bytes(120))
+    assert result.stderr.endswith(b"excerpt: kept 120 of 4294967295 samples\n")
 
 
 def growing_input():
@@ -204,6 +228,8 @@ def growing_input():
 long_episode()
 growing_input()
 widening()
+excerpts_near_four_gib()
 input_with_wide_offsets()
 interruptions()
 interruption_while_planning()
+minute_of_endless()

@@ -63,6 +63,10 @@ def five_minutes_of_uncompressed_sound():
         report.seek(0)
         assert "after:  playback starts after 100939 of 57604939 bytes\n" in report.read()
 
+    # Each half second of the two tracks has 96,000 bytes of samples, and two offsets.
+    for options, seconds in [(["--from", "1"], 299), (["--from", "2:00", "--to", "3:00"], 60)]:
+        assert run(*options, "sound", "-") == (0, 139 + 2 * seconds * (96_000 + 8))
+
 
 def samples_tagged_as_the_index():
     with open("swapped", "wb") as file:
