@@ -1,4 +1,6 @@
 // Chooses the samples of a track that an excerpt keeps, and gives them their new times.
+part proofs/excerpt
+
 import ./index { Kind, Track }
 import ./runs { Runs, expand }
 import ./timing { Playhead, tick_of }
@@ -56,6 +58,31 @@ pub spec fn Excerpt.gives(self, track: Track, first: Int, cut: Track) -> Bool {
     }
 }
 
+// Excerpts that meet share no sound sample, and together have all the sound from the start of one
+// to the end of the other.
+pub proof fn parts_meet(track: Track, sample: Int, earlier: Excerpt, later: Excerpt) {
+  require track.durations.size == track.sizes.size and track.sizes.has_no_zero()
+  require track.kind is :sound and 0 <= sample < track.sizes.size
+  require earlier.to == later.from
+    and not earlier.without.has(:sound)
+    and not later.without.has(:sound)
+  claim not (earlier.cut(track).has(sample) and later.cut(track).has(sample))
+  claim (earlier.cut(track).has(sample) or later.cut(track).has(sample))
+    == Excerpt { from: earlier.from, to: later.to }.has_start_of(track, sample)
+}
+
+spec fn Cut.has(self, sample: Int) -> Bool {
+  @first_sample <= sample < @first_sample + @track.sizes.size
+}
+
+// Tracks don't drift apart. At every rate, each sample goes back by exactly the same number of
+// seconds, unless it's a track's first picture or chapter, and plays at 0.
+pub proof fn stays_in_step(excerpt: Excerpt, track: Track, first: Int, cut: Track, sample: Int) {
+  require excerpt.gives(track, first, cut) and 0 <= sample < cut.sizes.size
+  claim tick_of(track, first + sample) - tick_of(cut, sample) == excerpt.from * cut.ticks_per_second
+    or (track.kind is not :sound and sample == 0 and cut.first_tick == 0)
+}
+
 // Its work depends on the number of runs in the track's tables, and not on the number of samples.
 pub fn Excerpt.cut(self, track: Track) -> Cut {
   proved require track.durations.size == track.sizes.size and track.sizes.has_no_zero()
@@ -74,6 +101,7 @@ pub fn Excerpt.cut(self, track: Track) -> Cut {
     sizes,
   }
 
+  proof has_new_times(self, track, first, cut)
   Cut { track: cut, first_sample: first }
 }
 
@@ -89,22 +117,34 @@ fn Excerpt.kept_samples(self, track: Track) -> (u32, u32) {
   var playhead = Playhead(track)
   playhead.pass_until(tick_at(track, @from))
   var first = playhead.passed
+  proof splits_at(track, first, @from_tick(track))
   if can_be_shortened(track.kind) and first > 0 and playhead.ticks > tick_at(track, @from) {
     first -= 1  // The sample before is carried in.
   }
 
   to = @to else return (first, track.durations.size)
   playhead.pass_until(tick_at(track, to))
+  proof splits_at(track, playhead.passed, to * track.ticks_per_second)
   (first, playhead.passed)
 }
 
 // Only the first and the last of the samples can be shortened.
 fn Excerpt.new_durations(self, track: Track, first: u32, end: u32) -> Runs {
   proved require first <= end <= track.durations.size
+  proved require every sample in first..end { @keeps(track, sample) }
+  claim result.size == end - first and every i in 0..end - first {
+    expand(result.runs)[i] == @moved(track, first + i + 1) - @moved(track, first + i)
+  }
 
   var durations = Runs.new()
   if first < end { durations.push(@new_duration(track, first)) }
   if end - first > 1 {
+    prove every sample in first + 1..end - 1 {
+      expand(track.durations.runs)[sample] == @moved(track, sample + 1) - @moved(track, sample)
+    } by {
+      keeps_duration(self, track, sample)
+    }
+
     durations.extend(track.durations, first + 1, end - 1)
     durations.push(@new_duration(track, end - 1))
   }
@@ -114,6 +154,7 @@ fn Excerpt.new_durations(self, track: Track, first: u32, end: u32) -> Runs {
 
 fn Excerpt.new_duration(self, track: Track, sample: u32) -> u32 {
   proved require sample < track.durations.size
+  claim result == @moved(track, sample + 1) - @moved(track, sample)
 
   u32(@new_tick(track, sample + 1) - @new_tick(track, sample))
 }
@@ -121,6 +162,7 @@ fn Excerpt.new_duration(self, track: Track, sample: u32) -> u32 {
 // Returns the excerpt's tick for the start of a sample that's kept, or for the end of the last one.
 fn Excerpt.new_tick(self, track: Track, sample: u32) -> i128 {
   proved require sample <= track.durations.size
+  claim result == @moved(track, sample)
 
   var tick = track.first_tick + i128(track.durations.sum_before(sample))
   if can_be_shortened(track.kind) {

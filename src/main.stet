@@ -27,6 +27,14 @@ claim before sockets.until_signal(_, _, _) { Plan.new returned _ }
 claim before io.save_or_print(_, _) { Plan.new returned _ }
 claim before save_by_writer(_, _, _) { Plan.new returned _ }
 
+// An excerpt is only written once its output has been found not to be the input.
+claim before save_by_writer(_, _, _) { Options.excerpt returned none }
+
+claim before io.save_or_print(output, _) {
+  Options.excerpt returned none
+    or any io.open(input) returned _ { is_input(output, input) returned false }
+}
+
 // Moves a recording's index to the front, and interleaves its tracks by time. With any option, it
 // writes an excerpt, which can't replace INPUT.
 data Options {
@@ -60,10 +68,6 @@ data ReplacesInput {}
 
 // A file is only replaced once all of the output is on disk, so the output may be the input.
 fn rearrange_file(input: Path, output: Path?, wanted: Excerpt?) -> Report {
-  // An excerpt is only written once the output has been found not to be the input.
-  claim before save_by_writer(_, _, _) { wanted is none }
-  claim before io.save_or_print(path, _) { wanted is none or is_input(path, input) returned false }
-
   // This is asked first, since the name may lead to a newer file by the time that the input is
   // open.
   is_in_place = is_input(output, input)

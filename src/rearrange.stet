@@ -59,6 +59,7 @@ pub fn prepare<E>(
   excerpt: Excerpt? = none,
 ) -> Job {
   claim if succeeds { result.excerpt == excerpt }
+  claim if succeeds { Plan.new returned _ }  // Main's claims about signals and saves rely on this.
 
   input = recording.open(file_size, read_at)
   (tracks, first_samples) = if excerpt is some(wanted) {

@@ -103,6 +103,8 @@ pub fn Runs.extend(edit self, other: Runs, start: u32, end: u32) {
     invariant if (old self).has_no_zero() and other.has_no_zero() { @has_no_zero() }
 
     run = values.next_run(end - at)
+    prove run.value == expand(other.runs)[at]
+    prove if other.has_no_zero() { run.value > 0 } by { values_are_positive(other.runs) }
     @push(run.value, run.count)
     at += run.count
   }

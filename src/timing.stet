@@ -37,6 +37,17 @@ pub proof fn agrees_across_rates(a: Track, a_sample: Int, b: Track, b_sample: In
   prove slot * b.ticks_per_second <= 2 * tick_of(b, b_sample)
 }
 
+// No sample starts earlier than one that's before it in its track.
+pub proof fn ticks_grow(track: Track, at: Int) {
+  claim every sample in 0..=track.durations.size {
+    if sample <= at { tick_of(track, sample) <= tick_of(track, at) }
+  }
+
+  claim every sample in 0..=track.durations.size {
+    if sample >= at { tick_of(track, sample) >= tick_of(track, at) }
+  }
+}
+
 // No sample is in an earlier slot than one that's before it in its track.
 pub proof fn never_goes_back(track: Track, earlier: Int, later: Int) {
   require earlier <= later
