@@ -86,6 +86,7 @@ pub proof fn stays_in_step(excerpt: Excerpt, track: Track, first: Int, cut: Trac
 // Its work depends on the number of runs in the track's tables, and not on the number of samples.
 pub fn Excerpt.cut(self, track: Track) -> Cut {
   proved require track.durations.size == track.sizes.size and track.sizes.has_no_zero()
+  claim never panics
   claim @gives(track, result.first_sample, result.track)
   claim result.track.durations.size == result.track.sizes.size and result.track.sizes.has_no_zero()
 
@@ -153,7 +154,7 @@ fn Excerpt.new_durations(self, track: Track, first: u32, end: u32) -> Runs {
 }
 
 fn Excerpt.new_duration(self, track: Track, sample: u32) -> u32 {
-  proved require sample < track.durations.size
+  proved require sample < track.durations.size and @keeps(track, sample)
   claim result == @moved(track, sample + 1) - @moved(track, sample)
 
   u32(@new_tick(track, sample + 1) - @new_tick(track, sample))
