@@ -1,5 +1,11 @@
 # Notes
 
+## Open questions
+- **Does rule 10 go beyond OUTPUT and standard output?** It's read as not covering two things, which
+  happen with or without options. With `2>> INPUT`, the report is added to the input, as any refusal
+  would be. And if INPUT is the hidden temporary file that a killed run left for this OUTPUT, the
+  save removes it as a leftover.
+
 ## Rules that must always hold
 1. Without options, every sample keeps its bytes, its track and its time. None is lost or added.
 2. The index comes first, and no sample is stored after one from a later half second.
@@ -38,9 +44,9 @@
 - On standard output, a failure while copying leaves a partial recording, and a nonzero exit code.
 
 ### Excerpts
-- Any of `--from`, `--to` and `--without` makes the output an *excerpt*, even `--from 0`.
-- A TIME is whole seconds from the input's time 0, up to 4294967295, in one to three fields. The
-  first has any number of digits, as in `90:00`. Each later one has two, and is under 60.
+- Even `--from 0` makes an excerpt.
+- A TIME counts from the input's time 0, up to 4294967295 seconds. Its first field has any number of
+  digits, as in `90:00`. Each later one has two, and is under 60.
 - `--from` is 0 if it's left out. Without `--to` there's no end, and `--to` may be past the
   recording's end. Giving either twice is refused.
 - A sample is kept if its kind isn't left out, and it starts at or after `--from` and before `--to`.

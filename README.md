@@ -11,7 +11,7 @@ the container, which is invented, and [NOTES.md](NOTES.md) has the rules.
 The output may be the input itself, or `-` for standard output. A file is only replaced once all of
 the new one is on disk. The report goes to standard error, and also counts any wide offsets and any
 unused bytes that were left out. The exit code is 1 for a damaged recording, and 2 for a wrong
-command line or a file that can't be read or written.
+command line, an excerpt that's refused, or a file that can't be read or written.
 
 Samples are copied in pieces of 256 KiB, and the old and new indexes are held in memory. A recording
 of 5 GB, with 830,000 samples in three hours, took 31 MB. Five minutes of two uncompressed sound
@@ -20,14 +20,41 @@ tracks took 13 MiB. Regrouping a copy of those that had an offset for every samp
 **A crafted file can use up the machine's memory,** whether it's valid or not, since an index's
 memory has no limit. An index box of 2 GiB with a false count of offsets took 4 GiB to refuse.
 
+## Excerpts
+    index-to-front [--from TIME] [--to TIME] [--without KIND]... INPUT OUTPUT
+
+With any of these options, the output is an excerpt: a stretch of time, or only some kinds of track.
+TIME is whole seconds, written as `90`, `1:30` or `0:01:30`. KIND is `sound`, `picture` or
+`chapters`.
+
+    $ tmp/index-to-front --from 3 --to 0:07 examples/episode.reel tmp/trailer.reel
+    before: playback starts after 5925 of 5925 bytes
+    after:  playback starts after 866 of 2596 bytes
+    excerpt: kept 22 of 52 samples
+
+The picture and the chapter that are showing at `--from` are carried in, and sound is only cut
+between samples. An excerpt can't replace its input, and has to have some sound or picture. The
+whole index is read and checked, but only the samples that are kept: a minute of that 5 GB recording
+took 0.03 s.
+
+**A picture that depends on an earlier one may not show after a cut.** Samples are opaque, so the
+command can't tell which pictures stand by themselves.
+
 ## What's proved
 The proofs start from the input's index as it was decoded, and end with the bytes that the copy
 writes. That those are the bytes which reach the output file is only tested. Except where it says
 that nothing crashes, each is about the runs that finish.
 
 - **Samples are kept.** If the input doesn't change while it's read, each sample has the same bytes
-  where the new index says it is as where the old index said it was. The new index has the same
-  tracks, with the same kinds, times and sizes, so no sample is lost or added.
+  where the new index says it is as where the old index said it was. Without options, the new index
+  has the same tracks, with the same kinds, times and sizes, so no sample is lost or added.
+- **An excerpt has exactly the samples that the rules in NOTES.md keep,** in the same tracks, with
+  the same sizes, and with the starts and ends that those rules give. Every sample that isn't
+  carried in goes back by exactly the same time, at every tick rate. Cutting a track can't crash.
+- **Excerpts that meet share no sound sample, and lose none between them,** if neither leaves out
+  sound.
+- **An excerpt that's planned has some sound or picture.** It's only found to have nothing to play
+  if the rules keep none.
 - **The index comes first.** The output is the signature, the index in FORMAT.md's bytes, and a data
   box with the chunks back to back. Those index bytes are decoded as the same index again.
 - **Samples are in order, by half seconds.** Going by the new index, none is stored after one that
@@ -47,6 +74,8 @@ that nothing crashes, each is about the runs that finish.
 - **Samples are copied in pieces.** No read or write of them is larger than a piece.
 - **Files are only written by a save,** unless the output is a stream, such as standard output. No
   save begins until the input has been checked and the output planned.
+- **An excerpt isn't written until its output has been found not to be the input.** That this look
+  sees through links and other names is only tested.
 
 The proofs see the reads and writes that go through src/transcript.stet. All of the copy's do, and
 the header's write, but only tests would notice one that was added beside it.
@@ -62,12 +91,15 @@ recordings.
   sample is copied as it is.
 - That a second run changes nothing, and that neighboring samples of a track share a chunk across
   half seconds.
-- The count of unused bytes, and the report's wording.
+- That the options are read rightly, and that wrong ones are refused.
+- That an excerpt reads only the samples that it keeps, and that a minute out of billions of samples
+  is quick.
+- The counts of unused bytes and of kept samples, and the report's wording.
 - That a narrow offset reaches 4 GiB. The proofs hold for any reach, and test/large.py runs the
   built program on both sides of the real one.
 - That the samples are never all in memory. test/memory.py checks that the built program stays under
-  48 MiB on recordings of 384 MiB, and on the five minutes of uncompressed sound. The indexes'
-  memory grows with the number of chunks: 2 million of them took about 200 MB.
+  48 MiB on recordings of 384 MiB, and on the five minutes of uncompressed sound and excerpts of
+  them. The indexes' memory grows with the number of chunks: 2 million of those took about 200 MB.
 - That a kill, a power cut, a failing disk or a second run at the same time leaves the old file or
   the new one, and that Ctrl-C leaves no temporary file.
 - That an input whose size or time changes during the run is refused, and so is one that's also

@@ -66,6 +66,12 @@ test "the README's example" with scenarios {
       "before: playback starts after 5925 of 5925 bytes",
       "after:  playback starts after 1091 of 6021 bytes",
     ]
+
+    expect run_command("--from 3 --to 0:07 episode.reel trailer.reel").stderr.lines() == [
+      "before: playback starts after 5925 of 5925 bytes",
+      "after:  playback starts after 866 of 2596 bytes",
+      "excerpt: kept 22 of 52 samples",
+    ]
   })
 }
 
