@@ -72,6 +72,7 @@ pub fn interleave(tracks: [Track]) -> List<Chunk> {
   var sizes = tracks.map(track => track.sizes.reader())
   var queue = first_samples(tracks), chunks = List<Chunk>()
   while queue.peek() is some(Waiting { track, slot }) {
+    // The chunks so far are in order, and the queue has the track whose turn is next on top.
     invariant is_start_of_merge(chunks, tracks) and is_heap(queue.items(), goes_first)
     invariant every number in 0..tracks.size {
       playheads[number].track == tracks[number]
@@ -97,7 +98,6 @@ pub fn interleave(tracks: [Track]) -> List<Chunk> {
     add_samples(edit chunks, Chunk { track, sample_count, size }, proof_only(tracks))
     prove every other in waiting { other.track == track or is_next(other, chunks, tracks) }
     if playheads[track].slot() is some(next_slot) {
-      prove is_next(Waiting { track, slot: next_slot }, chunks, tracks)
       delay_first(edit queue, Waiting { track, slot: next_slot })
     } else {
       drop_first(edit queue)

@@ -100,6 +100,8 @@ fn end_of_samples(entry: Entry, count: u32) -> Size {
     invariant count - left == min(count, entry.chunks.first_sample(chunk))
     invariant count - left <= entry.track.sizes.size
       and sizes.unread() == expand(entry.track.sizes.runs)[count - left..]
+
+    // `end` is just enough for the chunks so far.
     invariant every downloaded: Size {
       has_first(entry, count, chunk, downloaded) == (end <= downloaded)
     }

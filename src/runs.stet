@@ -100,10 +100,8 @@ pub fn Runs.extend(edit self, other: Runs, start: u32, end: u32) {
   while at < end {
     invariant start <= at <= end and values.unread() == expand(other.runs)[at..]
     invariant expand(@runs) == expand(old @runs) + expand(other.runs)[start..at]
-    invariant if (old self).has_no_zero() and other.has_no_zero() { @has_no_zero() }
 
     run = values.next_run(end - at)
-    prove run.value == expand(other.runs)[at]
     prove if other.has_no_zero() { run.value > 0 } by { values_are_positive(other.runs) }
     @push(run.value, run.count)
     at += run.count

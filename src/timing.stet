@@ -29,23 +29,13 @@ pub proof fn agrees_across_rates(a: Track, a_sample: Int, b: Track, b_sample: In
   require tick_of(a, a_sample) * b.ticks_per_second <= tick_of(b, b_sample) * a.ticks_per_second
   claim slot_of(a, a_sample) <= slot_of(b, b_sample)
 
-  // The start of a's slot is no later than a, and so no later than b.
   slot = slot_of(a, a_sample)
+
+  // The start of a's slot is no later than a, and so no later than b.
   prove slot * a.ticks_per_second <= 2 * tick_of(a, a_sample)
   prove slot * a.ticks_per_second * b.ticks_per_second
     <= 2 * tick_of(a, a_sample) * b.ticks_per_second
   prove slot * b.ticks_per_second <= 2 * tick_of(b, b_sample)
-}
-
-// No sample starts earlier than one that's before it in its track.
-pub proof fn ticks_grow(track: Track, at: Int) {
-  claim every sample in 0..=track.durations.size {
-    if sample <= at { tick_of(track, sample) <= tick_of(track, at) }
-  }
-
-  claim every sample in 0..=track.durations.size {
-    if sample >= at { tick_of(track, sample) >= tick_of(track, at) }
-  }
 }
 
 // No sample is in an earlier slot than one that's before it in its track.
@@ -99,7 +89,6 @@ pub fn Playhead.pass_until(edit self, end_tick: i128) {
 
   while @ticks < end_tick and not @durations.is_at_end() {
     invariant @ticks == tick_of(@track, @passed)
-    invariant @passed == old @passed or tick_of(@track, @passed - 1) < end_tick
 
     run = @durations.next_run_reaching(end_tick - @ticks)
     proof runs.sum_through_run(expand(@track.durations.runs), @passed, run)

@@ -16,9 +16,6 @@ proof fn splits_at(track: Track, count: Int, tick: Int) {
   claim every sample in 0..track.durations.size {
     (tick_of(track, sample) < tick) == (sample < count)
   }
-
-  timing.ticks_grow(track, count - 1)
-  timing.ticks_grow(track, count)
 }
 
 proof fn keeps_duration(excerpt: Excerpt, track: Track, sample: Int) {

@@ -120,5 +120,5 @@ proof fn later_chunks_play_later(chunks: [Chunk], tracks: [Track], i: Int, a: In
   }
 
   each_may_follow(chunks, tracks, j)
-  timing.never_goes_back(tracks[chunks[j].track], first, b)
+  timing.never_goes_back(tracks[chunks[j].track], first, b)  // The last of the three steps.
 }

@@ -48,7 +48,7 @@ proof fn due_samples_come_first(
     if sample < count {
       timing.never_goes_back(entry.track, sample, count - 1)
     } else {
-      timing.never_goes_back(entry.track, count, sample)
+      timing.never_goes_back(entry.track, count, sample)  // No earlier than one that isn't due.
     }
   }
 }

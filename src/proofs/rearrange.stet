@@ -85,8 +85,6 @@ proof fn keeps_sample(
 proof fn sizes_follow_source(track: Track, source: Track, first: Int, count: Int) {
   require track.has_sizes_from(source, first), 0 <= count <= track.sizes.size
   claim track.bytes_before(count) == source.bytes_before(first + count) - source.bytes_before(first)
-
-  runs.sum_from(expand(source.sizes.runs), first, count)
 }
 
 proof fn is_inside_chunk(entry: Entry, chunk: Int, sample: Int) {
