@@ -102,7 +102,8 @@ def check_output(path, tracks, *options, skipped=0):
     process = start(*options, path, "-")
     assert process.stdout.read(len(header)) == header, "the header is wrong"
     for track_number, number, size in samples:
-        assert process.stdout.read(4) == mark(track_number, skipped + number), (track_number, number)
+        expected = mark(track_number, skipped + number)
+        assert process.stdout.read(4) == expected, (track_number, number)
         for done in range(4, size, MIB):
             count = min(MIB, size - done)
             assert process.stdout.read(count) == bytes(count), (track_number, number)
