@@ -1,10 +1,14 @@
 # Notes
 
 ## Open questions
-- **Does rule 10 go beyond OUTPUT and standard output?** It's read as not covering two things, which
-  happen with or without options. With `2>> INPUT`, the report is added to the input, as any refusal
-  would be. And if INPUT is the hidden temporary file that a killed run left for this OUTPUT, the
-  save removes it as a leftover.
+- **What should happen when `--from` falls between a track's ticks?** That track can't go back by
+  exactly `--from` at its own tick rate, and rounding each track by itself would break rule 8. So
+  the samples are chosen by the exact `--from`, and all go back by a slightly earlier time, the
+  *shift* below. The excerpt then opens with a pause, which is under a second. It's longest if a
+  chapter with one tick a second starts in the excerpt: `--from 90.75` then gives 0.75 s. The other
+  ways to keep rule 8 are to refuse such a time, or to raise the track's tick rate.
+- **Should a picture or chapter end just after a `--to` that's between its ticks, or just before?**
+  It ends just after, so that it shows to the end, and is never shortened to nothing.
 
 ## Rules that must always hold
 1. Without options, every sample keeps its bytes, its track and its time. None is lost or added.
@@ -19,7 +23,9 @@
    tracks stay exactly in step: every sample that isn't carried in goes back by the same time.
 9. Excerpts that meet, such as 0 to 60 and 60 to 120, share no sound sample and lose none between
    them.
-10. Making an excerpt never changes its input.
+10. Making an excerpt never changes its input, apart from the two limits that README.md gives.
+11. Two ways of writing the same time give the same excerpt.
+12. Times in whole seconds give the same bytes and report as they did before fractions were allowed.
 
 ## Other rules
 - Time is cut into *slots* of half a second, counted from time 0, whenever the recording begins. A
@@ -46,14 +52,19 @@
 ### Excerpts
 - Even `--from 0` makes an excerpt.
 - A TIME counts from the input's time 0, up to 4294967295 seconds. Its first field has any number of
-  digits, as in `90:00`. Each later one has two, and is under 60.
+  digits, as in `90:00`. Each later one has two, and is under 60. The last may be followed by a
+  point and one to three digits.
 - `--from` is 0 if it's left out. Without `--to` there's no end, and `--to` may be past the
   recording's end. Giving either twice is refused.
 - A sample is kept if its kind isn't left out, and it starts at or after `--from` and before `--to`.
-  Its time goes back by `--from`.
+  Those are compared exactly, even between ticks. Its time goes back by the shift.
+- The *shift* is the latest TIME, no later than `--from`, that's on a tick of every track in which a
+  kept sample starts at or after `--from`. So it's `--from` itself whenever that can be done, as it
+  always can in whole seconds.
 - A picture or chapter sample that starts before `--from` and ends after it is *carried in*. It
-  plays at 0, and loses the part of its duration before `--from`. One that would last beyond `--to`
-  is shortened to end there. A sample ends at its start plus its duration, the last one too.
+  plays at 0, and its end goes back by the shift. One that would last beyond `--to` is shortened to
+  end there. A sample ends at its start plus its duration, the last one too.
+- An end that would be between two of the excerpt's ticks goes to the later one.
 - Sound is never carried in or shortened.
 - Every track keeps its position, kind and tick rate. One with no samples gets a first time of 0.
 - An excerpt is laid out like any other output, by its new times.
@@ -61,5 +72,6 @@
   samples of every kind, with those that were carried in.
 - These are refused with exit code 2 before anything is written, in this order: a wrong TIME or
   KIND, or a `--to` that's no later than `--from`; an output that's the input under any name, even
-  standard output; and an excerpt with no sound or picture sample. Damage anywhere in the recording
-  is found before the last of those, and gives exit code 1.
+  standard output; a shift before `--from` that makes a first time or a duration too large for its 4
+  bytes; and an excerpt with no sound or picture sample. Damage anywhere in the recording is found
+  before the last two of those, and gives exit code 1.

@@ -40,6 +40,12 @@ took 0.03 s.
 **A picture that depends on an earlier one may not show after a cut.** Samples are opaque, so the
 command can't tell which pictures stand by themselves.
 
+There are two limits to how the input is protected, with or without options:
+- If you send standard error to the input, as with `2>> INPUT`, the report or the message is written
+  into it.
+- If the input is the hidden temporary file that a killed run left for the same output, it's removed
+  as a leftover.
+
 ## What's proved
 The proofs start from the input's index as it was decoded, and end with the bytes that the copy
 writes. That those are the bytes which reach the output file is only tested. Except where it says
