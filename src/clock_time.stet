@@ -1,9 +1,11 @@
 // A TIME on the command line: whole seconds, written as 90, 1:30 or 0:01:30.
 
-pub data Time { seconds: u32 }
+pub type Seconds = Decimal(3) where 0 <= it <= 4_294_967_295
+
+pub data Time { seconds: Seconds }
 
 pub Time is Shown {
-  fn text(self) -> Text { "{@seconds}" }
+  fn text(self) -> Text { @seconds.text().without_trailing_zeros() }
 }
 
 pub Time is FromText {
@@ -20,6 +22,6 @@ pub Time is FromText {
       seconds = 60 * seconds + value
     }
 
-    Time { seconds: try u32.of(seconds) }
+    Time { seconds: Seconds(try u32.of(seconds)) }
   }
 }

@@ -1,10 +1,10 @@
-fn seconds_in(text: Str) -> u32? { Time.read(text)?.seconds }
+fn seconds_in(text: Str) -> Seconds? { Time.read(text)?.seconds }
 
 test "a time has one, two or three fields" (seconds: u32) {
   last = (seconds % 60).zero_pad(2)
-  expect seconds_in("{seconds}") == seconds
-  expect seconds_in("{seconds / 60}:{last}") == seconds
-  expect seconds_in("{seconds / 3600}:{(seconds / 60 % 60).zero_pad(2)}:{last}") == seconds
+  expect seconds_in("{seconds}") == Seconds(seconds)
+  expect seconds_in("{seconds / 60}:{last}") == Seconds(seconds)
+  expect seconds_in("{seconds / 3600}:{(seconds / 60 % 60).zero_pad(2)}:{last}") == Seconds(seconds)
 }
 
 test "the first field may have any number of digits" {
@@ -12,7 +12,7 @@ test "the first field may have any number of digits" {
 }
 
 test "the latest time is 4294967295 seconds" {
-  expect seconds_in(each("4294967295", "71582788:15", "1193046:28:15")) == u32.max_value()
+  expect seconds_in(each("4294967295", "71582788:15", "1193046:28:15")) == 4294967295
   expect seconds_in(each("4294967296", "71582788:16", "1193046:28:16")) is none
   expect seconds_in(each("9223372036854775807:59:59", "18446744073709551616")) is none
 }

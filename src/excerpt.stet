@@ -1,50 +1,77 @@
 // Chooses the samples of a track that an excerpt keeps, and gives them their new times.
 part proofs/excerpt
 
-import ./index { Kind, Track }
+import ./clock_time { Seconds }
+import ./index { Entry, Kind, Track }
 import ./runs { Runs, expand }
 import ./timing { Playhead, tick_of }
 
-// The times are whole seconds from the input's time 0, so they're exact at every tick rate.
-pub data Excerpt { from: u32 = 0, to: u32? = none, without: List<Kind> = [] }
+// The times are from the input's time 0. One may fall between a track's ticks, so they're compared
+// in milliticks, or thousandths of a tick, which are exact at every rate.
+pub data Excerpt { from: Seconds = 0, to: Seconds? = none, without: List<Kind> = [] }
   where to is none or from < (to else 0)
 
 // A track of an excerpt. It has consecutive samples of the input's track, from `first_sample` on.
 pub data Cut { track: Track, first_sample: u32 }
 
-// The rules for an excerpt, as NOTES.md gives them. Ticks are those of the input's track.
+// A shift before `from` has made a first time or a duration too large for the format.
+pub data TooManyTicks {}
 
-pub spec fn Excerpt.from_tick(self, track: Track) -> Int { @from * track.ticks_per_second }
+// The rules for an excerpt, as NOTES.md gives them. They count in a track's milliticks.
+
+pub spec fn time_in(track: Track, time: Seconds) -> Int { time.units * track.ticks_per_second }
+
+pub spec fn start_of(track: Track, sample: Int) -> Int { 1000 * tick_of(track, sample) }
+
+pub spec fn end_of(track: Track, sample: Int) -> Int { start_of(track, sample + 1) }
 
 pub spec fn Excerpt.keeps(self, track: Track, sample: Int) -> Bool {
   not @without.has(track.kind) and (@has_start_of(track, sample) or @carries_in(track, sample))
 }
 
 pub spec fn Excerpt.has_start_of(self, track: Track, sample: Int) -> Bool {
-  tick_of(track, sample) >= @from_tick(track)
-    and if @to is some(to) { tick_of(track, sample) < to * track.ticks_per_second } else { true }
+  start_of(track, sample) >= time_in(track, @from)
+    and if @to is some(to) { start_of(track, sample) < time_in(track, to) } else { true }
 }
 
 pub spec fn Excerpt.carries_in(self, track: Track, sample: Int) -> Bool {
   track.kind is :picture | :chapters
-    and tick_of(track, sample) < @from_tick(track) < tick_of(track, sample + 1)
+    and start_of(track, sample) < time_in(track, @from) < end_of(track, sample)
 }
 
-// When a sample that's kept starts in the excerpt, and when it ends there.
-pub spec fn Excerpt.new_start(self, track: Track, sample: Int) -> Int {
-  if @carries_in(track, sample) { 0 } else { tick_of(track, sample) - @from_tick(track) }
+// Whether each sample that's kept, and isn't carried in, can go back by exactly `shift`.
+pub spec fn Excerpt.can_shift(self, track: Track, shift: Seconds) -> Bool {
+  time_in(track, shift) % 1000 == 0 or every sample in 0..track.durations.size {
+    not @keeps(track, sample) or @carries_in(track, sample)
+  }
 }
 
-pub spec fn Excerpt.new_end(self, track: Track, sample: Int) -> Int {
+// Whether `shift` is the latest time, up to `from`, by which every track can go back.
+pub spec fn Excerpt.has_shift(self, entries: [Entry], shift: Seconds) -> Bool {
+  shift <= @from
+    and (every entry in entries { @can_shift(entry.track, shift) })
+    and every later: Seconds {
+      if shift < later <= @from {
+        any entry in entries { not @can_shift(entry.track, later) }
+      }
+    }
+}
+
+// When a sample that's kept starts in the excerpt, and when it ends there, before that's rounded.
+pub spec fn Excerpt.new_start(self, track: Track, shift: Seconds, sample: Int) -> Int {
+  if @carries_in(track, sample) { 0 } else { start_of(track, sample) - time_in(track, shift) }
+}
+
+pub spec fn Excerpt.new_end(self, track: Track, shift: Seconds, sample: Int) -> Int {
   if track.kind is :picture | :chapters and @to is some(to) {
-    min(tick_of(track, sample + 1), to * track.ticks_per_second) - @from_tick(track)
+    min(end_of(track, sample), time_in(track, to)) - time_in(track, shift)
   } else {
-    tick_of(track, sample + 1) - @from_tick(track)
+    end_of(track, sample) - time_in(track, shift)
   }
 }
 
 // Whether `cut` is what the rules make of `track`, whose sample number `first` is the cut's first.
-pub spec fn Excerpt.gives(self, track: Track, first: Int, cut: Track) -> Bool {
+pub spec fn Excerpt.gives(self, track: Track, shift: Seconds, first: Int, cut: Track) -> Bool {
   cut.kind == track.kind
     and cut.ticks_per_second == track.ticks_per_second
     and (cut.sizes.size > 0 or cut.first_tick == 0)
@@ -53,21 +80,31 @@ pub spec fn Excerpt.gives(self, track: Track, first: Int, cut: Track) -> Bool {
       @keeps(track, sample) == (first <= sample < first + cut.sizes.size)
     })
     and every i in 0..cut.sizes.size {
-      tick_of(cut, i) == @new_start(track, first + i)
-        and tick_of(cut, i + 1) == @new_end(track, first + i)
+      start_of(cut, i) == @new_start(track, shift, first + i)
+        and 0 <= end_of(cut, i) - @new_end(track, shift, first + i) < 1000
     }
 }
 
 // Excerpts that meet share no sound sample, and together have all the sound from the start of one
-// to the end of the other.
-pub proof fn parts_meet(track: Track, sample: Int, earlier: Excerpt, later: Excerpt) {
+// to the end of the other, whatever their shifts.
+pub proof fn parts_meet(
+  track: Track,
+  sample: Int,
+  earlier: Excerpt,
+  earlier_shift: Seconds,
+  later: Excerpt,
+  later_shift: Seconds,
+) {
   require track.durations.size == track.sizes.size and track.sizes.has_no_zero()
   require track.kind is :sound and 0 <= sample < track.sizes.size
+  require earlier_shift <= earlier.from and earlier.can_shift(track, earlier_shift)
+  require later_shift <= later.from and later.can_shift(track, later_shift)
   require earlier.to == later.from
     and not earlier.without.has(:sound)
     and not later.without.has(:sound)
-  claim not (earlier.cut(track).has(sample) and later.cut(track).has(sample))
-  claim (earlier.cut(track).has(sample) or later.cut(track).has(sample))
+  claim not (earlier.cut(track, earlier_shift).has(sample)
+    and later.cut(track, later_shift).has(sample))
+  claim (earlier.cut(track, earlier_shift).has(sample) or later.cut(track, later_shift).has(sample))
     == Excerpt { from: earlier.from, to: later.to }.has_start_of(track, sample)
 }
 
@@ -77,18 +114,56 @@ spec fn Cut.has(self, sample: Int) -> Bool {
 
 // Tracks don't drift apart. At every rate, each sample goes back by exactly the same number of
 // seconds, unless it's a track's first picture or chapter, and plays at 0.
-pub proof fn stays_in_step(excerpt: Excerpt, track: Track, first: Int, cut: Track, sample: Int) {
-  require excerpt.gives(track, first, cut) and 0 <= sample < cut.sizes.size
-  claim tick_of(track, first + sample) - tick_of(cut, sample) == excerpt.from * cut.ticks_per_second
+pub proof fn stays_in_step(
+  excerpt: Excerpt,
+  track: Track,
+  shift: Seconds,
+  first: Int,
+  cut: Track,
+  sample: Int,
+) {
+  require excerpt.gives(track, shift, first, cut) and 0 <= sample < cut.sizes.size
+  claim 1000 * (tick_of(track, first + sample) - tick_of(cut, sample))
+      == shift.units * cut.ticks_per_second
     or (track.kind is not :sound and sample == 0 and cut.first_tick == 0)
 }
 
-// Its work depends on the number of runs in the track's tables, and not on the number of samples.
-pub fn Excerpt.cut(self, track: Track) -> Cut {
-  proved require track.durations.size == track.sizes.size and track.sizes.has_no_zero()
+// Returns the time by which samples go back. Rounding `from` to each track's own ticks would put
+// the tracks out of step, so this is on a tick of all that have a sample to move.
+pub fn Excerpt.shift(self, entries: [Entry]) -> Seconds {
   claim never panics
-  claim @gives(track, result.first_sample, result.track)
-  claim result.track.durations.size == result.track.sizes.size and result.track.sizes.has_no_zero()
+  claim @has_shift(entries, result)
+
+  moves = entries.map(entry => @moves_a_sample(entry.track))
+  var shift = @from
+
+  // This stops at a whole second, if not before.
+  while any i in 0..entries.size { moves[i] and milliticks(entries[i].track, shift) % 1000 != 0 } {
+    shift -= 0.001
+  }
+
+  shift
+}
+
+// Whether it keeps a sample that isn't carried in.
+fn Excerpt.moves_a_sample(self, track: Track) -> Bool {
+  claim result == any sample in 0..track.durations.size {
+    @keeps(track, sample) and not @carries_in(track, sample)
+  }
+
+  (first, end) = @kept_samples(track)
+  first < end and start_milliticks(track, end - 1) >= milliticks(track, @from)
+}
+
+// Its work depends on the number of runs in the track's tables, and not on the number of samples.
+pub fn Excerpt.cut(self, track: Track, shift: Seconds) -> Cut {
+  proved require track.durations.size == track.sizes.size and track.sizes.has_no_zero()
+  proved require shift <= @from and @can_shift(track, shift)
+  claim never panics
+  claim if succeeds { @gives(track, shift, result.first_sample, result.track) }
+  claim if succeeds {
+    result.track.durations.size == result.track.sizes.size and result.track.sizes.has_no_zero()
+  }
 
   (first, end) = @kept_samples(track)
   var sizes = Runs.new()
@@ -96,13 +171,12 @@ pub fn Excerpt.cut(self, track: Track) -> Cut {
   cut = Track {
     kind: track.kind,
     ticks_per_second: track.ticks_per_second,
-    // It fits, since it's no more than the old first tick, or the duration of the sample before.
-    first_tick: if first == end { 0 } else { u32(@new_tick(track, first)) },
-    durations: @new_durations(track, first, end),
+    first_tick: if first == end { 0 } else { to_field(@new_tick(track, shift, first)) },
+    durations: @new_durations(track, shift, first, end),
     sizes,
   }
 
-  proof has_new_times(self, track, first, cut)
+  proof has_new_times(self, track, shift, first, cut)
   Cut { track: cut, first_sample: first }
 }
 
@@ -115,63 +189,67 @@ fn Excerpt.kept_samples(self, track: Track) -> (u32, u32) {
 
   if @without.has(track.kind) { return (0, 0) }
 
+  from = milliticks(track, @from)
   var playhead = Playhead(track)
-  playhead.pass_until(tick_at(track, @from))
+  playhead.pass_until(round_up_to_tick(from))
   var first = playhead.passed
-  proof splits_at(track, first, @from_tick(track))
-  if can_be_shortened(track.kind) and first > 0 and playhead.ticks > tick_at(track, @from) {
+  proof splits_at(track, first, time_in(track, @from))
+  if can_be_shortened(track.kind) and first > 0 and 1000 * i128(playhead.ticks) > from {
     first -= 1  // The sample before is carried in.
   }
 
   to = @to else return (first, track.durations.size)
-  playhead.pass_until(tick_at(track, to))
-  proof splits_at(track, playhead.passed, to * track.ticks_per_second)
+  playhead.pass_until(round_up_to_tick(milliticks(track, to)))
+  proof splits_at(track, playhead.passed, time_in(track, to))
   (first, playhead.passed)
 }
 
-// Only the first and the last of the samples can be shortened.
-fn Excerpt.new_durations(self, track: Track, first: u32, end: u32) -> Runs {
-  proved require first <= end <= track.durations.size
+// Only the first and the last of the samples can change their durations.
+fn Excerpt.new_durations(self, track: Track, shift: Seconds, first: u32, end: u32) -> Runs {
+  proved require first <= end <= track.durations.size and shift <= @from
   proved require every sample in first..end { @keeps(track, sample) }
-  claim result.size == end - first and every i in 0..end - first {
-    expand(result.runs)[i] == @moved(track, first + i + 1) - @moved(track, first + i)
+  claim if succeeds {
+    result.size == end - first and every i in 0..end - first {
+      expand(result.runs)[i]
+        == @moved(track, shift, first + i + 1) - @moved(track, shift, first + i)
+    }
   }
 
   var durations = Runs.new()
-  if first < end { durations.push(@new_duration(track, first)) }
+  if first < end { durations.push(@new_duration(track, shift, first)) }
   if end - first > 1 {
     prove every sample in first + 1..end - 1 {
-      expand(track.durations.runs)[sample] == @moved(track, sample + 1) - @moved(track, sample)
+      expand(track.durations.runs)[sample]
+        == @moved(track, shift, sample + 1) - @moved(track, shift, sample)
     } by {
-      keeps_duration(self, track, sample)
+      keeps_duration(self, track, shift, sample)
     }
 
     durations.extend(track.durations, first + 1, end - 1)
-    durations.push(@new_duration(track, end - 1))
+    durations.push(@new_duration(track, shift, end - 1))
   }
 
   durations
 }
 
-fn Excerpt.new_duration(self, track: Track, sample: u32) -> u32 {
-  proved require sample < track.durations.size and @keeps(track, sample)
-  claim result == @moved(track, sample + 1) - @moved(track, sample)
+fn Excerpt.new_duration(self, track: Track, shift: Seconds, sample: u32) -> u32 {
+  proved require sample < track.durations.size and @keeps(track, sample) and shift <= @from
+  claim if succeeds {
+    result == @moved(track, shift, sample + 1) - @moved(track, shift, sample)
+  }
 
-  u32(@new_tick(track, sample + 1) - @new_tick(track, sample))
+  to_field(@new_tick(track, shift, sample + 1) - @new_tick(track, shift, sample))
 }
 
 // Returns the excerpt's tick for the start of a sample that's kept, or for the end of the last one.
-fn Excerpt.new_tick(self, track: Track, sample: u32) -> i128 {
-  proved require sample <= track.durations.size
-  claim result == @moved(track, sample)
+fn Excerpt.new_tick(self, track: Track, shift: Seconds, sample: u32) -> i128 {
+  proved require sample <= track.durations.size and shift <= @from
+  claim result == @moved(track, shift, sample)
 
-  var tick = track.first_tick + i128(track.durations.sum_before(sample))
-  if can_be_shortened(track.kind) {
-    tick = max(tick, tick_at(track, @from))
-    if @to is some(to) { tick = min(tick, tick_at(track, to)) }
-  }
-
-  tick - tick_at(track, @from)
+  var edge = start_milliticks(track, sample)
+  if edge < milliticks(track, @from) { return 0 }  // The sample is carried in.
+  if can_be_shortened(track.kind) and @to is some(to) { edge = min(edge, milliticks(track, to)) }
+  round_up_to_tick(edge - milliticks(track, shift))
 }
 
 table can_be_shortened(kind: Kind) -> Bool {
@@ -179,4 +257,15 @@ table can_be_shortened(kind: Kind) -> Bool {
   :picture or :chapters => true
 }
 
-fn tick_at(track: Track, seconds: u32) -> i128 { i128(seconds) * track.ticks_per_second }
+fn milliticks(track: Track, time: Seconds) -> i128 { i128(time.units) * track.ticks_per_second }
+
+fn start_milliticks(track: Track, sample: u32) -> i128 {
+  proved require sample <= track.durations.size
+
+  1000 * (track.first_tick + i128(track.durations.sum_before(sample)))
+}
+
+fn round_up_to_tick(thousandths: i128) -> i128 { (thousandths + 999) / 1000 }
+
+// The index has 4 bytes for a first time or a duration.
+fn to_field(ticks: i128) -> u32 { u32.of(ticks) else fail TooManyTicks {} }

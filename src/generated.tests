@@ -1,5 +1,6 @@
 // Makes small recordings from a seed, and lays them out in the untidy ways that FORMAT.md allows.
 import random { Rng }
+import ./clock_time { Seconds }
 import ./excerpt { Excerpt }
 import ./index { Kind }
 import ./plain { Chunk, Sample, Track, box, file_of, index_box }
@@ -20,14 +21,17 @@ pub fn from_seed(seed: u32) -> Generated {
   any_layout(tracks, edit rng)
 }
 
-// Returns excerpts that begin and end among a recording's samples, and some that miss them.
+// Returns excerpts that begin and end among a recording's samples, and some that miss them. The
+// first five are in whole seconds, and the others are often on some tracks' ticks and not on all.
 pub fn excerpts(seed: u32) -> List<Excerpt> {
   var rng = random.new(~seed)
-  List.filled_by(5, from => {
-    length = rng.below(5)
+  List.filled_by(10, number => {
+    step = if number < 5 { 1000 } else { [500, 250, 200, 125, 1][rng.below(5)] }
+    from = 1000 * (number % 5) + step * rng.below(1000 / step)
+    length = step * rng.below(5000 / step)
     Excerpt {
-      from: u32(from),
-      to: if length == 0 { none } else { u32(from + length) },
+      from: Seconds.units(from),
+      to: if length == 0 or rng.below(9) == 0 { none } else { Seconds.units(from + length) },
       without: Kind.all.filter(_ => rng.below(6) == 0),
     }
   })

@@ -7,7 +7,7 @@ import io
 import sockets
 import ./clock_time { Time }
 import ./damage { Damage }
-import ./excerpt { Excerpt }
+import ./excerpt { Excerpt, TooManyTicks }
 import ./index { Kind }
 import ./plan { Plan }
 import ./rearrange { Job, NothingToPlay, Report }
@@ -145,6 +145,10 @@ fn main() -> u8 {
         io.report(2, "index-to-front: {options.input}: an excerpt can't replace its input")
       NothingToPlay(_) =>
         io.report(2, "index-to-front: {options.input}: the excerpt has nothing to play")
+      TooManyTicks(_) => io.report(
+        2,
+        "index-to-front: {options.input}: the excerpt's times don't fit, so use a whole --from",
+      )
       io.Error(error) => io.report(2, "index-to-front: {error}")
     }
   }

@@ -102,28 +102,41 @@ pub fn rearranged(tracks: [Track], reach: Int = 0xffff_ffff) -> List<u8> {
   }
 }
 
-// Returns the tracks of an excerpt, by asking of each sample whether it's kept.
+// Returns the tracks of an excerpt. It tries each shift from `from` down, until one puts the start
+// of every sample on a tick.
 pub fn excerpt_of(tracks: [Track], excerpt: Excerpt) -> List<Track> {
-  tracks.map(track => {
-    var kept = Track { ..track, first_tick: 0, samples: [] }
-    if excerpt.without.any(kind => Int(kind) == track.kind) { return kept }
+  var shift = excerpt.from.units
+  loop {
+    shifted = tracks.filter_map(track => shifted_track(track, excerpt, shift))
+    if shifted.size == tracks.size { return shifted }
+    shift -= 1
+  }
+}
 
-    from = excerpt.from * track.ticks_per_second
-    to = excerpt.to.map(seconds => seconds * track.ticks_per_second)
-    is_sound = track.kind == 0
-    for number, sample in track.samples {
-      var start = track.first_tick + track.samples[..number].sum(earlier => earlier.duration)
-      var end = start + sample.duration
-      if not is_sound and start < from < end { start = from }
-      if start < from or (to is some(limit) and start >= limit) { continue }
-      if not is_sound and to is some(limit) and end > limit { end = limit }
+// Asks of each sample whether it's kept. The shift is in thousandths of a second, and the other
+// times are in thousandths of a tick.
+fn shifted_track(track: Track, excerpt: Excerpt, shift: Int) -> Track? {
+  var kept = Track { ..track, first_tick: 0, samples: [] }
+  if excerpt.without.any(kind => Int(kind) == track.kind) { return kept }
 
-      if kept.samples.is_empty() { kept.first_tick = start - from }
-      kept.samples.push(Sample { ..sample, duration: end - start })
-    }
+  from = excerpt.from.units * track.ticks_per_second
+  to = excerpt.to.map(seconds => seconds.units * track.ticks_per_second)
+  back = shift * track.ticks_per_second
+  is_sound = track.kind == 0
+  for number, sample in track.samples {
+    start = 1000 * (track.first_tick + track.samples[..number].sum(earlier => earlier.duration))
+    var end = start + 1000 * sample.duration
+    is_carried_in = not is_sound and start < from < end
+    if (start < from and not is_carried_in) or (to is some(limit) and start >= limit) { continue }
+    if not is_sound and to is some(limit) and end > limit { end = limit }
 
-    kept
-  })
+    new_start = if is_carried_in { 0 } else { start - back }
+    if new_start % 1000 != 0 { return none }
+    if kept.samples.is_empty() { kept.first_tick = new_start / 1000 }
+    kept.samples.push(Sample { ..sample, duration: (end - back - new_start).ceil_div(1000) })
+  }
+
+  kept
 }
 
 // Lists the samples up to the end of the first slot that has sound or picture, if any does.

@@ -1,7 +1,8 @@
 // The whole job, from one recording to another. It uses no ports.
 part proofs/rearrange
 
-import ./excerpt { Excerpt }
+import ./clock_time { Seconds }
+import ./excerpt { Excerpt, TooManyTicks }
 import ./index { Entry, Track }
 import ./interleave { Chunk, samples_in, size_of }
 import ./pieces { bytes_in, offsets_in, offsets_of, origins_of }
@@ -33,6 +34,7 @@ pub data NothingToPlay {}
 pub type Job {
   input: Recording,
   excerpt: Excerpt?,
+  shift: Seconds,  // How far an excerpt's samples go back.
   // The sample of each of the input's tracks that the output's starts at.
   first_samples: List<u32>,
   output: Plan,
@@ -42,12 +44,13 @@ pub type Job {
   claim @output.entries.size == @input.entries.size and @first_samples.size == @input.entries.size
   claim every i, entry in @output.entries {
     if @excerpt is some(wanted) {
-      wanted.gives(@input.entries[i].track, @first_samples[i], entry.track)
+      wanted.gives(@input.entries[i].track, @shift, @first_samples[i], entry.track)
     } else {
       entry.track == @input.entries[i].track and @first_samples[i] == 0
     }
   }
 
+  claim if @excerpt is some(wanted) { wanted.has_shift(@input.entries, @shift) }
   claim @excerpt is none or any entry in @output.entries { entry.track.has_sound_or_picture() }
 
 // The command always uses the default reach, and the default size of a piece below. Tests shrink
@@ -62,28 +65,31 @@ pub fn prepare<E>(
   claim if succeeds { Plan.new returned _ }  // Main's claims about signals and saves rely on this.
 
   input = recording.open(file_size, read_at)
+  shift = excerpt?.shift(input.entries) else 0
   (tracks, first_samples) = if excerpt is some(wanted) {
-    cut_tracks(input.entries, wanted)
+    cut_tracks(input.entries, wanted, shift)
   } else {
     (input.tracks(), List.filled(input.entries.size, u32(0)))
   }
 
   output = Plan(tracks, narrow_reach)
-  Job { input, excerpt, first_samples, output }
+  Job { input, excerpt, shift, first_samples, output }
 }
 
 // Returns an excerpt's tracks, and the sample of the input's at which each starts.
-fn cut_tracks(entries: [Entry], wanted: Excerpt) -> (List<Track>, List<u32>) {
-  proved require index.is_valid(entries)
+fn cut_tracks(entries: [Entry], wanted: Excerpt, shift: Seconds) -> (List<Track>, List<u32>) {
+  proved require index.is_valid(entries) and wanted.has_shift(entries, shift)
 
-  // It's refused just when the rules keep no sound or picture.
-  claim fails == every entry in entries {
+  spec has_nothing_to_play = every entry in entries {
     every sample in 0..entry.track.sizes.size {
       entry.track.kind is :chapters or not wanted.keeps(entry.track, sample)
     }
   }
 
-  cuts = entries.map(entry => wanted.cut(entry.track))
+  // If its ticks fit, it's refused just when the rules keep no sound or picture.
+  claim fails TooManyTicks or fails == has_nothing_to_play
+
+  cuts = entries.map(entry => wanted.cut(entry.track, shift))
   if cuts.all(cut => cut.track.kind is :chapters or cut.track.sizes.size == 0) {
     fail NothingToPlay {}
   }

@@ -211,11 +211,12 @@ test "an excerpt reads only the samples that it keeps" (seed: u32) {
 
 test "excerpts that meet have each sound sample once" (seed: u32) {
   made = generated.from_seed(seed)
+  (a, b, c): (Seconds, Seconds, Seconds) = each((1, 2, 4), (0.5, 1.333, 2.75))
   parts = [
-    Excerpt { to: 1 },
-    Excerpt { from: 1, to: 2 },
-    Excerpt { from: 2, to: 4 },
-    Excerpt { from: 4 },
+    Excerpt { to: a },
+    Excerpt { from: a, to: b },
+    Excerpt { from: b, to: c },
+    Excerpt { from: c },
   ]
   var joined = List.filled(made.tracks.size, List<plain.Sample>())
   for wanted in parts {

@@ -2,43 +2,52 @@
 part of excerpt
 
 // The excerpt's tick for the edge between a sample and the one before it.
-spec fn Excerpt.moved(self, track: Track, sample: Int) -> Int {
-  if track.kind is :sound { return tick_of(track, sample) - @from_tick(track) }
-  tick = max(tick_of(track, sample), @from_tick(track))
-  (if @to is some(to) { min(tick, to * track.ticks_per_second) } else { tick }) - @from_tick(track)
+spec fn Excerpt.moved(self, track: Track, shift: Seconds, sample: Int) -> Int {
+  if start_of(track, sample) < time_in(track, @from) { return 0 }
+  edge = if track.kind is not :sound and @to is some(to) {
+    min(start_of(track, sample), time_in(track, to))
+  } else {
+    start_of(track, sample)
+  }
+
+  (edge - time_in(track, shift) + 999) / 1000
 }
 
 // Ticks never go back, so the samples on each side of `count` settle the rest.
-proof fn splits_at(track: Track, count: Int, tick: Int) {
+proof fn splits_at(track: Track, count: Int, time: Int) {
   require 0 <= count <= track.durations.size
-  require count == 0 or tick_of(track, count - 1) < tick
-  require count == track.durations.size or tick_of(track, count) >= tick
+  require count == 0 or start_of(track, count - 1) < time
+  require count == track.durations.size or start_of(track, count) >= time
   claim every sample in 0..track.durations.size {
-    (tick_of(track, sample) < tick) == (sample < count)
+    (start_of(track, sample) < time) == (sample < count)
   }
 }
 
-proof fn keeps_duration(excerpt: Excerpt, track: Track, sample: Int) {
-  require 0 < sample < track.durations.size - 1
+proof fn keeps_duration(excerpt: Excerpt, track: Track, shift: Seconds, sample: Int) {
+  require 0 < sample < track.durations.size - 1 and shift <= excerpt.from
   require excerpt.keeps(track, sample - 1) and excerpt.keeps(track, sample + 1)
   claim expand(track.durations.runs)[sample]
-    == excerpt.moved(track, sample + 1) - excerpt.moved(track, sample)
+    == excerpt.moved(track, shift, sample + 1) - excerpt.moved(track, shift, sample)
 }
 
-proof fn has_new_times(excerpt: Excerpt, track: Track, first: Int, cut: Track) {
-  require cut.durations.size == 0 or cut.first_tick == excerpt.moved(track, first)
+proof fn has_new_times(excerpt: Excerpt, track: Track, shift: Seconds, first: Int, cut: Track) {
+  require shift <= excerpt.from and excerpt.can_shift(track, shift)
+  require 0 <= first <= first + cut.durations.size <= track.durations.size
+  require cut.durations.size == 0 or cut.first_tick == excerpt.moved(track, shift, first)
   require every sample in first..first + cut.durations.size { excerpt.keeps(track, sample) }
   require every i in 0..cut.durations.size {
     expand(cut.durations.runs)[i]
-      == excerpt.moved(track, first + i + 1) - excerpt.moved(track, first + i)
+      == excerpt.moved(track, shift, first + i + 1) - excerpt.moved(track, shift, first + i)
   }
 
   claim every i in 0..cut.durations.size {
-    tick_of(cut, i) == excerpt.new_start(track, first + i)
-      and tick_of(cut, i + 1) == excerpt.new_end(track, first + i)
+    start_of(cut, i) == excerpt.new_start(track, shift, first + i)
+      and 0 <= end_of(cut, i) - excerpt.new_end(track, shift, first + i) < 1000
   }
 
   if cut.durations.size > 0 {
-    prove every i in 0..=cut.durations.size { tick_of(cut, i) == excerpt.moved(track, first + i) }
+    prove every i in 0..=cut.durations.size {
+      tick_of(cut, i) == excerpt.moved(track, shift, first + i)
+    }
   }
 }
