@@ -1,6 +1,8 @@
-// A TIME on the command line: whole seconds, written as 90, 1:30 or 0:01:30.
+// A TIME on the command line: seconds, to a thousandth, written as 90, 1:30.25 or 0:01:30.125.
 
-pub type Seconds = Decimal(3) where 0 <= it <= 4_294_967_295
+const max_seconds = 4_294_967_295
+
+pub type Seconds = Decimal(3) where 0 <= it.units <= 1000 * max_seconds
 
 pub data Time { seconds: Seconds }
 
@@ -9,10 +11,11 @@ pub Time is Shown {
 }
 
 pub Time is FromText {
-  misfit = "must be whole seconds, such as 90, 1:30 or 0:01:30, up to 4294967295"
+  misfit = "must be seconds, such as 90, 1:30.25 or 0:01:30.125, up to 4294967295"
 
   fn read(text: Str) -> Time? {
-    fields = text.split(':').list()
+    (whole, fraction) = text.cut('.')
+    fields = whole.split(':').list()
     if fields.size > 3 { return none }
 
     var seconds = i128(try fields[0].parse_digits(10))
@@ -22,6 +25,15 @@ pub Time is FromText {
       seconds = 60 * seconds + value
     }
 
-    Time { seconds: Seconds(try u32.of(seconds)) }
+    thousandths = if fraction is some(digits) { try read_thousandths(digits) } else { 0 }
+    total = 1000 * seconds + thousandths
+    if total > 1000 * max_seconds { return none }
+    Time { seconds: Seconds.units(Int(total)) }
   }
+}
+
+// Reads the digits after a point.
+fn read_thousandths(digits: Str) -> Int? {
+  if digits.is_empty() or digits.size > 3 { return none }
+  digits.pad_end(3, '0').parse_digits(10)
 }

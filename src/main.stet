@@ -38,7 +38,7 @@ claim before io.save_or_print(output, _) {
 // Moves a recording's index to the front, and interleaves its tracks by time. With any option, it
 // writes an excerpt, which can't replace INPUT.
 data Options {
-  from: Time?,             // start at this time, in whole seconds: 90, 1:30 or 0:01:30
+  from: Time?,             // start at this time, in seconds: 90, 1:30.25 or 0:01:30.125
   to: Time?,               // end at this time
   without: List<Kind>,     // leave out every sample of this kind
   input: cli.File,         // the recording to read

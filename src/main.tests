@@ -430,6 +430,144 @@ test "an excerpt's edges are exact, at a high rate too" with scenarios {
   expect_excerpt("--from 1:00 --to 0:01:02", long_show(), padded(used, 3, output), 319, "5 of 68")
 }
 
+test "the help and the message for a wrong time show a fraction" with scenarios {
+  with_tool(() => {
+    expect run_command("--help").stdout.contains("1:30.25")
+    expect run_command("--from 1,5 in out").stderr.contains("1:30.25")
+  })
+}
+
+// Makes a recording whose last tracks are `spare_tracks` chapter tracks, without samples, that have
+// a tick at every TIME.
+fn finely_padded(used: [Track], spare_tracks: Size, layout: Layout) -> List<u8> {
+  tracks = used + List.filled(spare_tracks, timed(2, 8000, 0, "", []))
+  chunks = layout.chunks + List.filled(spare_tracks, List<(Int, Int)>())
+  recording(tracks, 0, Layout { ..layout, chunks })
+}
+
+test "an excerpt may begin and end at a fraction of a second" with scenarios {
+  whole = [
+    timed(0, 8, 0, "s0 s1 s2 s3 s4 s5 s6 s7 s8 s9", [3; 10]),
+    timed(1, 4, 0, "P0 P1 P2 P3", [4; 4]),
+    timed(2, 100, 0, "Hello News Talk Bye", [100; 4]),
+  ]
+
+  input = finely_padded(whole, 20, Layout {
+    data: "s0s1s2s3s4s5s6s7s8s9P0P1P2P3HelloNewsTalkBye",
+    chunks: [[(10, 20)], [(4, 40)], [(4, 48)]],
+    is_index_first: false,
+  })
+
+  used = [
+    timed(0, 8, 0, "s4 s5 s6 s7 s8", [3; 5]),
+    timed(1, 4, 0, "P1 P2 P3", [2, 4, 1]),
+    timed(2, 100, 0, "News Talk Bye", [50, 100, 25]),
+  ]
+
+  output = finely_padded(used, 20, Layout {
+    data: "s4s5P1Newss6P2Talks7s8P3Bye",
+    chunks: [
+      [(2, 864), (1, 874), (2, 882)],
+      [(1, 868), (1, 876), (1, 886)],
+      [(1, 870), (1, 878), (1, 888)],
+    ],
+  })
+
+  options = each("--from 1.5 --to 3.25", "--from 0:01.500 --to 0:00:03.250")
+  expect_excerpt(options, input, output, 874, "11 of 18")
+}
+
+// Sound that has a sample at 1.25 s, and picture that has one across that time.
+fn across_a_quarter() -> List<u8> {
+  used = [
+    timed(0, 4, 0, "s0 s1 s2 s3 s4 s5 s6 s7 s8", []),
+    timed(1, 8, 0, "P0 P1 P2 P3 P4", [4; 5]),
+  ]
+  data = "s0s1s2s3s4s5s6s7s8P0P1P2P3P4"
+  finely_padded(used, 5, Layout { data, chunks: [[(9, 20)], [(5, 38)]], is_index_first: false })
+}
+
+test "sound that starts at a fractional --to isn't kept" with scenarios {
+  used = [timed(0, 4, 0, "s0 s1 s2 s3 s4", []), timed(1, 8, 0, "P0 P1 P2", [4, 4, 2])]
+  output = Layout {
+    data: "s0s1P0s2s3P1s4P2",
+    chunks: [[(2, 324), (2, 330), (1, 336)], [(1, 328), (1, 334), (1, 338)]],
+  }
+
+  expect_excerpt("--to 1.25", across_a_quarter(), finely_padded(used, 5, output), 330, "8 of 14")
+}
+
+test "sound that starts at a fractional --from is kept" with scenarios {
+  used = [timed(0, 4, 0, "s5 s6 s7 s8", []), timed(1, 8, 0, "P2 P3 P4", [2, 4, 4])]
+  output = Layout { data: "s5s6P2P3s7s8P4", chunks: [[(2, 316), (2, 324)], [(2, 320), (1, 328)]] }
+  expect_excerpt("--from 1.250", across_a_quarter(), finely_padded(used, 5, output), 324, "7 of 14")
+}
+
+test "a fraction may follow minutes or hours" with scenarios {
+  durations = List.filled(4, 120) + List.filled(7, 2)
+  whole = [
+    timed(0, 8, 0, "s0 s1 s2 s3 s4 s5 s6 s7 s8 s9 s10", durations),
+    timed(1, 8, 0, "Cover", [4096]),
+  ]
+
+  input = finely_padded(whole, 5, Layout {
+    data: "s0s1s2s3s4s5s6s7s8s9s10Cover",
+    chunks: [[(11, 20)], [(1, 43)]],
+    is_index_first: false,
+  })
+
+  used = [timed(0, 8, 1, "s5 s6 s7", [2; 3]), timed(1, 8, 0, "Cover", [7])]
+  layout = Layout { data: "s5s6Covers7", chunks: [[(2, 304), (1, 313)], [(1, 308)]] }
+  output = finely_padded(used, 5, layout)
+  expect_excerpt("--from 1:00.125 --to 0:01:01.0", input, output, 313, "4 of 12")
+}
+
+test "a zero at the start of a fraction counts" with scenarios {
+  whole = [timed(0, 100, 0, "s0 s1 s2 s3 s4", [5, 5, 20, 20, 20]), timed(2, 20, 0, "Hello", [20])]
+  input = Layout { data: "s0s1s2s3s4Hello", chunks: [[(5, 20)], [(1, 30)]], is_index_first: false }
+  used = [timed(0, 100, 0, "s1 s2 s3", [5, 20, 20]), timed(2, 20, 0, "Hello", [9])]
+  output = finely_padded(used, 5, Layout { data: "s1s2s3Hello", chunks: [[(3, 300)], [(1, 306)]] })
+  expect_excerpt("--from 0.05 --to 0.5", finely_padded(whole, 5, input), output, 311, "4 of 6")
+}
+
+// Returns the tracks that a player finds in an excerpt of `show`.
+fn tracks_of_excerpt(options: Str) -> List<Track> {
+  write_file("in", show(0))
+  expect run_command("{options} in out").exit_code == 0
+  file = read_file_bytes("out") else panic("there's no output")
+  plain.parse(file)?.tracks else panic("the output isn't a recording")
+}
+
+test "tracks stay in step when --from is between ticks" with scenarios {
+  with_tool(() => {
+    // The sound has no tick at 2.3 s, so s7 and Outro, which both started at 3.5 s, go back by 2 s.
+    expect tracks_of_excerpt("--from 2.3 --to 4.2") == [
+      timed(0, 2, 1, "s5 s6 s7 s8", []),
+      timed(1, 1, 0, "Cover", [3]),
+      timed(2, 10, 0, "Talk Outro", [15, 7]),
+    ]
+  })
+}
+
+test "a thousandth of a second is long enough for an excerpt" with scenarios {
+  with_tool(() => {
+    expect tracks_of_excerpt("--from 2.5 --to 2.501")
+      == [timed(0, 2, 0, "s5", []), timed(1, 1, 0, "Cover", []), timed(2, 10, 0, "Talk", [])]
+  })
+}
+
+test "an excerpt whose times don't fit is refused, and nothing is written" with scenarios {
+  used = [timed(0, 1, 2, "s2", []), timed(1, 2, 3, "Cover", [0xffff_ffff])]
+  layout = Layout { data: "s2Cover", chunks: [[(1, 20)], [(1, 22)]], is_index_first: false }
+  with_tool(() => {
+    write_file("in", recording(used, 0, layout))
+    refusal = failure(2, "in: the excerpt's times don't fit, so use a whole --from")
+    expect run_command("--from 1.75 in -") == refusal
+    expect run_command("--from 1.75 in old") == refusal and read_file_bytes("old") == "old".bytes
+    expect run_command("--from {each(1, 2)} in out").exit_code == 0
+  })
+}
+
 test "an excerpt with nothing to play is refused, and nothing is written" with scenarios {
   options = each("--from 63 --without picture", "--from 70", "--without sound --without picture")
   with_tool(() => {
@@ -458,6 +596,10 @@ test "a wrong option is named, and nothing is written" with scenarios {
     ("--from 0:5", "--from"),
     ("--from 0:5 --from 1", "--from"),
     ("--to 4294967296", "--to"),
+    ("--to 4294967295.05", "--to"),
+    ("--from 0.0500", "--from"),
+    ("--from 0.5 --to 0.500", "--to"),
+    ("--to 0.000", "--to"),
     ("--to 0", "--to"),
     ("--from 60 --to 1:00", "--to"),
     ("--from 2 --to 1", "--to"),

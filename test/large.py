@@ -215,6 +215,10 @@ def minute_of_endless():
     assert result.stdout.endswith(box_header(b"data", 120) + bytes(120))
     assert result.stderr.endswith(b"excerpt: kept 120 of 4294967295 samples\n")
 
+    command = [PROGRAM, "--from", "596523:00:00.499", "--to", "596523:01:00.001", "endless", "-"]
+    result = subprocess.run(command, capture_output=True, check=True, timeout=10)
+    assert result.stderr.endswith(b"excerpt: kept 120 of 4294967295 samples\n")
+
 
 def growing_input():
     """The run can't finish while its output isn't being read, so the input grows under it."""
