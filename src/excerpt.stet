@@ -3,7 +3,7 @@ part proofs/excerpt
 
 import ./clock_time { Seconds }
 import ./index { Entry, Kind, Track }
-import ./runs { Runs, expand }
+import ./runs { Runs, expand, max_size }
 import ./timing { Playhead, tick_of }
 
 // The times are from the input's time 0. One may fall between a track's ticks, so they're compared
@@ -70,6 +70,17 @@ pub spec fn Excerpt.new_end(self, track: Track, shift: Seconds, sample: Int) -> 
   }
 }
 
+// Whether the format has room for the new first time, and for each new duration.
+pub spec fn Excerpt.fits(self, track: Track, shift: Seconds) -> Bool {
+  every sample in 0..track.durations.size {
+    if @keeps(track, sample) {
+      @new_end(track, shift, sample) - @new_start(track, shift, sample) <= 1000 * max_size
+        and ((sample > 0 and @keeps(track, sample - 1))
+          or @new_start(track, shift, sample) <= 1000 * max_size)
+    }
+  }
+}
+
 // Whether `cut` is what the rules make of `track`, whose sample number `first` is the cut's first.
 pub spec fn Excerpt.gives(self, track: Track, shift: Seconds, first: Int, cut: Track) -> Bool {
   cut.kind == track.kind
@@ -99,6 +110,7 @@ pub proof fn parts_meet(
   require track.kind is :sound and 0 <= sample < track.sizes.size
   require earlier_shift <= earlier.from and earlier.can_shift(track, earlier_shift)
   require later_shift <= later.from and later.can_shift(track, later_shift)
+  require earlier.fits(track, earlier_shift) and later.fits(track, later_shift)
   require earlier.to == later.from
     and not earlier.without.has(:sound)
     and not later.without.has(:sound)
@@ -126,6 +138,20 @@ pub proof fn stays_in_step(
   claim 1000 * (tick_of(track, first + sample) - tick_of(cut, sample))
       == shift.units * cut.ticks_per_second
     or (track.kind is not :sound and sample == 0 and cut.first_tick == 0)
+}
+
+// The pause before an excerpt's `from` is under a second, and there's none in whole seconds.
+pub proof fn shift_is_close(excerpt: Excerpt, entries: [Entry], shift: Seconds) {
+  require excerpt.has_shift(entries, shift)
+  claim excerpt.from.units / 1000 * 1000 <= shift.units <= excerpt.from.units
+
+  whole = Seconds.units(excerpt.from.units / 1000 * 1000)
+  prove every entry in entries { excerpt.can_shift(entry.track, whole) }
+}
+
+// Only a shift before `from` can make a number too large, so whole seconds never do.
+pub proof fn exact_shift_fits(excerpt: Excerpt, track: Track) {
+  claim excerpt.fits(track, excerpt.from)
 }
 
 // Returns the time by which samples go back. Rounding `from` to each track's own ticks would put
@@ -160,6 +186,7 @@ pub fn Excerpt.cut(self, track: Track, shift: Seconds) -> Cut {
   proved require track.durations.size == track.sizes.size and track.sizes.has_no_zero()
   proved require shift <= @from and @can_shift(track, shift)
   claim never panics
+  claim succeeds == @fits(track, shift)
   claim if succeeds { @gives(track, shift, result.first_sample, result.track) }
   claim if succeeds {
     result.track.durations.size == result.track.sizes.size and result.track.sizes.has_no_zero()
@@ -208,6 +235,10 @@ fn Excerpt.kept_samples(self, track: Track) -> (u32, u32) {
 fn Excerpt.new_durations(self, track: Track, shift: Seconds, first: u32, end: u32) -> Runs {
   proved require first <= end <= track.durations.size and shift <= @from
   proved require every sample in first..end { @keeps(track, sample) }
+  claim succeeds == every sample in first..end {
+    @moved(track, shift, sample + 1) - @moved(track, shift, sample) <= max_size
+  }
+
   claim if succeeds {
     result.size == end - first and every i in 0..end - first {
       expand(result.runs)[i]

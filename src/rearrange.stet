@@ -87,7 +87,11 @@ fn cut_tracks(entries: [Entry], wanted: Excerpt, shift: Seconds) -> (List<Track>
   }
 
   // If its ticks fit, it's refused just when the rules keep no sound or picture.
-  claim fails TooManyTicks or fails == has_nothing_to_play
+  claim if every entry in entries { wanted.fits(entry.track, shift) } {
+    if has_nothing_to_play { fails NothingToPlay } else { succeeds }
+  } else {
+    fails TooManyTicks
+  }
 
   cuts = entries.map(entry => wanted.cut(entry.track, shift))
   if cuts.all(cut => cut.track.kind is :chapters or cut.track.sizes.size == 0) {
