@@ -160,6 +160,9 @@ pub fn Excerpt.shift(self, entries: [Entry]) -> Seconds {
   claim never panics
   claim @has_shift(entries, result)
 
+  // A whole second is on every track's tick, so there's no need to go through the tables.
+  if @from.units % 1000 == 0 { return @from }
+
   moves = entries.map(entry => @moves_a_sample(entry.track))
   var shift = @from
 
