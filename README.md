@@ -24,18 +24,28 @@ memory has no limit. An index box of 2 GiB with a false count of offsets took 4 
     index-to-front [--from TIME] [--to TIME] [--without KIND]... INPUT OUTPUT
 
 With any of these options, the output is an excerpt: a stretch of time, or only some kinds of track.
-TIME is whole seconds, written as `90`, `1:30` or `0:01:30`. KIND is `sound`, `picture` or
-`chapters`.
+TIME is seconds, written as `90`, `1:30` or `0:01:30`, and may end in a point and one to three
+digits, as in `90.5`, `1:30.25` or `0:01:30.125`. KIND is `sound`, `picture` or `chapters`.
 
     $ tmp/index-to-front --from 3 --to 0:07 examples/episode.reel tmp/trailer.reel
     before: playback starts after 5925 of 5925 bytes
     after:  playback starts after 866 of 2596 bytes
     excerpt: kept 22 of 52 samples
+    $ tmp/index-to-front --from 3.2 --to 0:04.85 examples/episode.reel tmp/teaser.reel
+    before: playback starts after 5925 of 5925 bytes
+    after:  playback starts after 749 of 1359 bytes
+    excerpt: kept 10 of 52 samples
 
 The picture and the chapter that are showing at `--from` are carried in, and sound is only cut
 between samples. An excerpt can't replace its input, and has to have some sound or picture. The
 whole index is read and checked, but only the samples that are kept: a minute of that 5 GB recording
 took 0.03 s.
+
+**An excerpt may open with a pause of under a second,** if `--from` falls between a track's ticks.
+The samples are still chosen by the exact time. But to stay in step, all the tracks go back by the
+latest earlier TIME that's on their ticks, which [NOTES.md](NOTES.md) calls the *shift*. If that
+makes a first time or a duration more than 4294967295 ticks, the excerpt is refused. A picture or
+chapter whose new end is between two ticks lasts until the later one.
 
 **A picture that depends on an earlier one may not show after a cut.** Samples are opaque, so the
 command can't tell which pictures stand by themselves.
@@ -57,8 +67,11 @@ that nothing crashes, each is about the runs that finish.
 - **An excerpt has exactly the samples that the rules in NOTES.md keep,** in the same tracks, with
   the same sizes, and with the starts and ends that those rules give. Every sample that isn't
   carried in goes back by exactly the same time, at every tick rate. Cutting a track can't crash.
+- **The shift is as close to `--from` as the tracks allow,** and less than a second before it. In
+  whole seconds, it's `--from`. An excerpt is refused for times that don't fit just when they don't,
+  which never happens if the shift is `--from`.
 - **Excerpts that meet share no sound sample, and lose none between them,** if neither leaves out
-  sound.
+  sound or is refused.
 - **An excerpt that's planned has some sound or picture.** It's only found to have nothing to play
   if the rules keep none.
 - **The index comes first.** The output is the signature, the index in FORMAT.md's bytes, and a data
@@ -97,7 +110,8 @@ recordings.
   sample is copied as it is.
 - That a second run changes nothing, and that neighboring samples of a track share a chunk across
   half seconds.
-- That the options are read rightly, and that wrong ones are refused.
+- That the options are read rightly, so that two ways of writing a time give the same excerpt, and
+  that wrong ones are refused.
 - That an excerpt reads only the samples that it keeps, and that a minute out of billions of samples
   is quick.
 - The counts of unused bytes and of kept samples, and the report's wording.

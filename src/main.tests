@@ -72,6 +72,12 @@ test "the README's example" with scenarios {
       "after:  playback starts after 866 of 2596 bytes",
       "excerpt: kept 22 of 52 samples",
     ]
+
+    expect run_command("--from 3.2 --to 0:04.85 episode.reel teaser.reel").stderr.lines() == [
+      "before: playback starts after 5925 of 5925 bytes",
+      "after:  playback starts after 749 of 1359 bytes",
+      "excerpt: kept 10 of 52 samples",
+    ]
   })
 }
 
