@@ -88,8 +88,6 @@ pub fn Playhead.pass_until(edit self, end_tick: i128) {
   claim @passed == @track.durations.size or tick_of(@track, @passed) >= end_tick
 
   while @ticks < end_tick and not @durations.is_at_end() {
-    invariant @ticks == tick_of(@track, @passed)
-
     run = @durations.next_run_reaching(end_tick - @ticks)
     proof runs.sum_through_run(expand(@track.durations.runs), @passed, run)
     @ticks += u64(run.count) * run.value

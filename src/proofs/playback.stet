@@ -46,7 +46,7 @@ proof fn due_samples_come_first(
     is_due(slot_of(entry.track, sample), entries) == (sample < count)
   } by {
     if sample < count {
-      timing.never_goes_back(entry.track, sample, count - 1)
+      timing.never_goes_back(entry.track, sample, count - 1)  // No later than one that is due.
     } else {
       timing.never_goes_back(entry.track, count, sample)  // No earlier than one that isn't due.
     }
