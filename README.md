@@ -57,9 +57,9 @@ There are two limits to how the input is protected, with or without options:
   as a leftover.
 
 ## What's proved
-The proofs start from the input's index as it was decoded, and end with the bytes that the copy
-writes. That those are the bytes which reach the output file is only tested. Except where it says
-that nothing crashes, each is about the runs that finish.
+The proofs start from the input's index and the options, once those have been read. They end with
+the bytes that are handed over to be written. Reading and writing the files themselves is only
+tested. A rule is about the runs that finish, unless it says that something can't crash.
 
 - **Samples are kept.** If the input doesn't change while it's read, each sample has the same bytes
   where the new index says it is as where the old index said it was. Without options, the new index
@@ -67,13 +67,15 @@ that nothing crashes, each is about the runs that finish.
 - **An excerpt has exactly the samples that the rules in NOTES.md keep,** in the same tracks, with
   the same sizes, and with the starts and ends that those rules give. Every sample that isn't
   carried in goes back by exactly the same time, at every tick rate. Cutting a track can't crash.
-- **The shift is as close to `--from` as the tracks allow,** and less than a second before it. In
-  whole seconds, it's `--from`. An excerpt is refused for times that don't fit just when they don't,
-  which never happens if the shift is `--from`.
+- **The shift is the latest TIME, up to `--from`, that keeps the tracks in step.** A TIME is in
+  thousandths of a second, so the tracks may share a closer tick that isn't used. The shift is less
+  than a second before `--from`, and equals it if that's a whole second.
+- **An excerpt is refused if its times don't fit the format,** and never for that reason if they do.
+  They always fit if the shift is `--from`.
 - **Excerpts that meet share no sound sample, and lose none between them,** if neither leaves out
   sound or is refused.
-- **An excerpt that's planned has some sound or picture.** It's only found to have nothing to play
-  if the rules keep none.
+- **Every excerpt has some sound or picture.** One is only refused as having nothing to play if the
+  rules keep none.
 - **The index comes first.** The output is the signature, the index in FORMAT.md's bytes, and a data
   box with the chunks back to back. Those index bytes are decoded as the same index again.
 - **Samples are in order, by half seconds.** Going by the new index, none is stored after one that
@@ -87,17 +89,20 @@ that nothing crashes, each is about the runs that finish.
   the end of the first half second that has sound or picture, and one byte fewer wouldn't. So if
   there's any sound or picture, they hold some. The report's count of wide offsets and its size for
   the output are right too.
-- **No file causes a crash while it's opened,** short of running out of memory. If it's accepted,
-  each track's tables agree, no sample or chunk is empty, and the chunks are inside the data box and
-  share no byte. If it's refused, none of the output is written.
-- **Samples are copied in pieces.** No read or write of them is larger than a piece.
-- **Files are only written by a save,** unless the output is a stream, such as standard output. No
-  save begins until the input has been checked and the output planned.
-- **An excerpt isn't written until its output has been found not to be the input.** That this look
-  sees through links and other names is only tested.
+- **Checking a file can't crash,** whatever is in it, short of running out of memory. If it's
+  accepted, each track's tables agree, no sample or chunk is empty, and the chunks are inside the
+  data box and share no byte.
+- **Samples are copied in pieces.** No read or write of them is larger than a piece. That the pieces
+  are small is only tested.
+- **Nothing is written until the input has been checked** and the new index worked out. A file is
+  then only written by a save that replaces all of it, unless the output is a stream, such as
+  standard output.
+- **An excerpt is only written after a check has said that its output isn't the input.** That the
+  check is right is only tested. It's made once, at the start, so it misses an input that's moved to
+  the output's name during the run.
 
-The proofs see the reads and writes that go through src/transcript.stet. All of the copy's do, and
-the header's write, but only tests would notice one that was added beside it.
+The rules about samples' bytes and pieces cover the reads and writes that go through
+src/transcript.stet. Today all of the copy's do, but that isn't proved.
 
 ## What's only tested
 Most of these are compared with a slow, plain writer and reader of the format, on generated
