@@ -70,3 +70,49 @@ began in a folder that held nothing else.
 README.md's other limits are as it says, and the owner has already accepted them. A crafted index of
 2 GiB took 4 GiB to refuse, `2>> INPUT` damaged the input, and a leftover temporary file that was
 given as the input was removed.
+
+## 2027-01-08, a second review, of 175e45a
+I looked where the review above didn't, and found no new bug. The code is the same as it was then,
+so that review's three bugs are still open.
+
+### What I tried
+- Some 30 roundabout names for the output, most of them leading to the input: through `/dev/fd`,
+  `/proc/self`, closed streams, missing folders and linked ones. No excerpt replaced its input.
+- 906 runs with one file system call made to fail by `strace`, and limits on file size and open
+  files. None left a partial output. A few left an empty temporary file, and for the rest, see the
+  third gap below.
+- Ctrl-C, once and twice, while copying, while flushing 4 and 16 GB, and during a flush held up for
+  8 s. None left a temporary file. Also a link or a pipe planted at the temporary file's name.
+- Sockets, non-blocking pipes and a late reader as the output, a name of 254 bytes, and whether a
+  run in place keeps the owner and the extended attributes. It does.
+- Indexes on both sides of 16 and 32 MiB, where they're read in steps, and a valid one of 4.5 GB.
+  Also 4 million chunks stored backward or shuffled, 255 tracks for four hours, and uncompressed
+  sound with an offset for every sample. The slowest run took 8 s.
+- 1,500 generated recordings in whole seconds, against a build from before fractions (59b5b8d). The
+  bytes, reports and exit codes were the same. I also cut each into five parts at fractions. In the
+  1,356 where every part's times fit, the parts' sound joined up exactly.
+
+### Gaps, for the owner to decide
+Here `in` is examples/episode.reel.
+
+- **The report can end up inside the output, with exit code 0.** From a terminal,
+  `nohup index-to-front in - > out` gives 6119 bytes and not 6021, and the command itself refuses
+  `out` as damaged. That's because `nohup` sends standard error to standard output, though the user
+  didn't ask for it. `2>&1` does the same. README.md only warns of standard error sent to the input.
+- **A run in place loses the rest of a paused upload,** if the uploader set the file's full size
+  first and has sent the index. I wrote 3000 of 6021 bytes that way, ran the command in place, and
+  wrote the rest through the same open file. The run and the writes all succeeded, but the recording
+  has zeros from byte 3000 on. Nothing changed during the run, so no rule covers this.
+- **A run can fail after it has replaced the output.** Rule 5 in NOTES.md says that a failed run
+  leaves the files as they were, while README.md allows "the old file or the new one". With
+  `strace -f -e inject=fsync:error=EIO:when=2 index-to-front in old`, the exit code is 2 and the
+  message is `"old": the system reported an error`. But `old` now holds the whole new recording, and
+  nothing says so.
+- **A file that arrives just before the rename is lost,** as NOTES.md admits. I renamed a new upload
+  onto `in` at a random moment in the first 10 ms of a run in place. It was lost in 9 of 300 tries,
+  with exit code 0. The window was under 1 ms on an idle disk, and up to 16 ms on a busy one.
+- **A private recording's output is public.** With `in` at mode 600 and a umask of 022, a new output
+  or excerpt is 644. `cp` gives 600.
+- **A second run in place keeps the bytes, but still replaces the file.** Its date becomes now, and
+  a hard link to it becomes a separate copy. So a nightly run over a folder makes every recording
+  look new to a backup, although SPEC.md says that such a run "changes nothing".
