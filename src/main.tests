@@ -199,6 +199,25 @@ test "a run in place doesn't undo what another program does meanwhile" with scen
   })
 }
 
+// Opens a file as another program would, which has it open for writing until the result is dropped.
+fn open_to_write(path: Path) -> io.File {
+  main_host().run_function(() => io.open_to_write(path, create: false))
+}
+
+test "a paused upload is left alone by a run in place, and copied by another" with scenarios {
+  whole = plain.rearranged(tracks(), reach: 0)
+  sent = whole.size - 8
+  with_tool(() => {
+    write_file("in", whole[..sent] + List.filled(8, u8(0)))
+    uploader = open_to_write("in")
+    expect run_command("in in") == failure(2, "in: another program has it open for writing")
+    expect run_command("in out").exit_code == 0 and run_command("in old").exit_code == 0
+
+    main_host().run_function(() => uploader.write_at(sent, whole[sent..]))
+    expect read_file_bytes("in") == whole
+  })
+}
+
 // Makes a track of some kind, with a sample for each word.
 fn timed(kind: u8, ticks_per_second: Int, first_tick: Int, words: Str, durations: [Int]) -> Track {
   var track = Track { ..track_of(words), kind, ticks_per_second, first_tick }
