@@ -167,6 +167,12 @@ fn meddle(how: Meddling) {
 // The most file operations that a run in place makes.
 const max_operations = 60
 
+// Whether a save has flushed all of this output. No system call replaces a file only if it's
+// unchanged, so the steps from there on have to be let off.
+fn is_about_to_rename(output: Str) -> Bool {
+  plain.rearranged(tracks()) == (temporary_file() else read_file_bytes(output))
+}
+
 test "a run in place doesn't undo what another program does meanwhile" with scenarios {
   arguments = each("in in", "in link", "link ./in")
   how = each(Meddling.all)
@@ -178,9 +184,7 @@ test "a run in place doesn't undo what another program does meanwhile" with scen
       1m,
       () => run_command(arguments),
       _ => {
-        // No system call replaces a file only if it's unchanged, so the last steps have to be let
-        // off.
-        is_late = plain.rearranged(tracks()) == (temporary_file() else read_file_bytes("in"))
+        is_late = is_about_to_rename("in")
         meddle(how)
         (is_late, read_file_bytes("in"))
       },
@@ -215,6 +219,39 @@ test "a paused upload is left alone by a run in place, and copied by another" wi
 
     main_host().run_function(() => uploader.write_at(sent, whole[sent..]))
     expect read_file_bytes("in") == whole
+  })
+}
+
+test "what's written through an open file is kept, whenever it was opened" with scenarios {
+  (input, output): (Text, Text) =
+    each(("in", "in"), ("in", "link"), ("link", "./in"), ("in", "far"), ("in", "hard"))
+  operation = each(1..=max_operations)
+  with_tool(() => {
+    main_host().run_function(() => {
+      file_details.make_symlink("in", "link")
+      file_details.make_symlink("link", "far")
+      file_details.make_hard_link("in", "hard")
+    })
+
+    name: Path = if output == "hard" { "hard" } else { "in" }
+    (result, opened) = sim.pause_at_file_operation(
+      operation,
+      1m,
+      () => run_command("{input} {output}"),
+      _ => (is_about_to_rename("{name}"), open_to_write(name)),
+    )
+
+    (is_late, uploader) = opened else return
+    expect operation < max_operations
+    if is_late and result.exit_code == 0 { return }
+
+    expect result == failure(2, "{input}: another program has it open for writing")
+    main_host().run_function(() => {
+      uploader.write_at(20, "NEW")
+      expect io.read(name) == upload().replace("s0s", "NEW")
+    })
+
+    expect temporary_file() is none
   })
 }
 
