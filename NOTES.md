@@ -23,7 +23,7 @@
    tracks stay exactly in step: every sample that isn't carried in goes back by the same time.
 9. Excerpts that meet, such as 0 to 60 and 60 to 120, share no sound sample and lose none between
    them.
-10. Making an excerpt never changes its input, apart from the two limits that README.md gives.
+10. Making an excerpt never changes its input, apart from the limits that README.md gives.
 11. Two ways of writing the same time give the same excerpt.
 12. Times in whole seconds give the same bytes and report as they did before fractions were allowed.
 
@@ -44,6 +44,9 @@
 - The input has to be a regular file, since its index may be at the end.
 - A run in place fails, and leaves the file alone, if that has been changed, replaced or removed
   meanwhile, even by another run. It looks just before its rename, and can miss a change in between.
+- A run in place fails with exit code 2 if another program has the file open for writing. It asks
+  before it reads the recording, so an unfinished upload isn't called damaged, and again just before
+  its rename.
 - Ctrl-C removes the output's hidden temporary file. A kill or a crash can leave it behind, until
   the next run saves that output. On a pipe that nobody is reading, Ctrl-C takes 5 seconds.
 - Standard output may not be redirected to the input. That's refused before anything is written.

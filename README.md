@@ -50,7 +50,17 @@ chapter whose new end is between two ticks lasts until the later one.
 **A picture that depends on an earlier one may not show after a cut.** Samples are opaque, so the
 command can't tell which pictures stand by themselves.
 
-There are two limits to how the input is protected, with or without options:
+## Your files
+A run in place, under any name, leaves the file alone if another program has it open for writing,
+as an uploader may. It says so, with exit code 2.
+
+These are the limits to how your files are protected, with or without options:
+- A run in place goes ahead where the system can't tell whether the file is open for writing, and
+  what's written afterward is then lost. Only Linux can tell, and only for a file on a local disk
+  that's yours, or anyone's if you're root. Nor can it tell if the run's own standard error is that
+  file.
+- A run to another output goes ahead even if its input or its output is open for writing. So it may
+  copy an unfinished upload, or replace one.
 - If you send standard error to the input, as with `2>> INPUT`, the report or the message is written
   into it.
 - If the input is the hidden temporary file that a killed run left for the same output, it's removed

@@ -3,6 +3,7 @@
 // Connects the rearranging to files, and turns its failures into messages and exit codes.
 import cli
 import file_changes { Writer, save_by_writer }
+import file_details
 import io
 import sockets
 import ./clock_time { Time }
@@ -66,6 +67,9 @@ data PrintsIntoInput {}
 // The output is the input, so saving an excerpt would lose the rest of the recording.
 data ReplacesInput {}
 
+// Whatever that program wrote next would go to the file that had been replaced.
+data OpenForWriting {}
+
 // A file is only replaced once all of the output is on disk, so the output may be the input.
 fn rearrange_file(input: Path, output: Path?, wanted: Excerpt?) -> Report {
   // This is asked first, since the name may lead to a newer file by the time that the input is
@@ -75,7 +79,9 @@ fn rearrange_file(input: Path, output: Path?, wanted: Excerpt?) -> Report {
   opened = file.stat()
   if opened.kind is not :file { fail file.error(:not_file) }
   if is_in_place and wanted is not none { fail ReplacesInput {} }
-  if is_in_place and output is none { fail PrintsIntoInput {} }
+  if is_in_place {
+    refuse_if_open_for_writing(output else fail PrintsIntoInput {})
+  }
 
   size = file.size()
   job = rearrange.prepare(
@@ -102,13 +108,29 @@ fn is_input(output: Path?, input: Path) -> Bool {
   io.is_same_file(input, output else "/dev/stdout")
 }
 
+// The run goes ahead where the system can't tell. It can't if our own standard error has the file
+// open, and then the refusal would be printed into the recording.
+fn refuse_if_open_for_writing(path: Path) {
+  claim if succeeds {
+    (last io.is_open_for_writing(_) returned is_open and is_open != true)
+      or is_standard_error(path) returned true
+  }
+
+  // The system only answers for the file itself, and not for a link to it.
+  is_open = io.is_open_for_writing(file_details.resolve_link(path))
+  if is_open == true and not is_standard_error(path) { fail OpenForWriting {} }
+}
+
+fn is_standard_error(path: Path) -> Bool { io.is_same_file(path, "/dev/stderr") }
+
 // This is called inside the save, so that a recording that's still being written isn't saved.
 fn copy_from(file: io.File, opened: io.Stat, job: Job, write: fn([u8]) fails io.Error) {
   _ = job.write_output((at, edit into) => read_exactly(file, at, edit into), write)
   if file.stat() != opened { fail file.error(:changed) }
 }
 
-// Saves over a file, unless it has been changed, replaced or removed since it was `seen`.
+// Saves over a file, unless it's open for writing, or has been changed, replaced or removed since
+// it was `seen`.
 fn replace_if_unchanged<E>(
   path: Path,
   seen: io.Stat,
@@ -116,12 +138,15 @@ fn replace_if_unchanged<E>(
 ) {
   claim if succeeds { last io.stat(path) returned now and now == seen }
 
-  // Flushing a large file takes seconds, so the look comes after that, just before the rename.
-  claim before io.stat(_) { Writer.sync returned _ }
+  // Flushing a large file takes seconds, so the looks come after that, just before the rename. The
+  // one for changes is last, to catch a program that writes and closes the file between the two.
+  claim before refuse_if_open_for_writing(_) { Writer.sync returned _ }
+  claim before io.stat(_) { refuse_if_open_for_writing(path) returned _ }
 
   save_by_writer(path, (edit writer) => {
     fill(bytes => writer.add(bytes))
     writer.sync()
+    refuse_if_open_for_writing(path)
     if io.stat(path) != seen { fail io.error(path, :changed) }
   })
 }
@@ -143,6 +168,8 @@ fn main() -> u8 {
         io.report(2, "index-to-front: {options.input}: it's also standard output")
       ReplacesInput(_) =>
         io.report(2, "index-to-front: {options.input}: an excerpt can't replace its input")
+      OpenForWriting(_) =>
+        io.report(2, "index-to-front: {options.input}: another program has it open for writing")
       NothingToPlay(_) =>
         io.report(2, "index-to-front: {options.input}: the excerpt has nothing to play")
       TooManyTicks(_) => io.report(

@@ -19,7 +19,8 @@ expect_text() {
 }
 
 # A recording with no tracks, before and after.
-printf 'REEL\0\0\0\1data\0\0\0\0\0\0\0\0indx\0\0\0\0\0\0\0\1\0' > in
+printf 'REEL\0\0\0\1data\0\0\0\0\0\0\0\0indx\0\0\0\0\0\0\0\1\0' > upload
+cp upload in
 printf 'REEL\0\0\0\1indx\0\0\0\0\0\0\0\1\0data\0\0\0\0\0\0\0\0' > expected
 expect_exit 0 "$PROGRAM" in -
 cmp expected out
@@ -40,7 +41,7 @@ expect_text err "it's a pipe"
 expect_exit 2 "$PROGRAM" . new
 
 # The failures left no output, and no temporary file.
-[ "$(LC_ALL=C ls -Am)" = 'err, expected, in, out, pipe, text' ]
+[ "$(LC_ALL=C ls -Am)" = 'err, expected, in, out, pipe, text, upload' ]
 
 # Printing into the input would damage it, however the stream and the file are named.
 ln in hard
@@ -60,6 +61,23 @@ done
 for name in in hard soft "$PWD/in"; do
   expect_exit 2 "$PROGRAM" --to 1 in "$name"
   expect_text err "an excerpt can't replace its input"
+  cmp expected in
+done
+
+# A run in place leaves a file alone while it's open for writing, even one that isn't valid yet.
+for contents in text upload; do
+  cat "$contents" > in
+  for name in in hard soft "$PWD/in"; do
+    expect_exit 2 "$PROGRAM" in "$name"
+    expect_text err 'another program has it open for writing'
+    cmp "$contents" "$name"
+  done 3>> in
+done
+
+# It goes ahead if the file is only being read, or if a refusal would be printed into it.
+for redirect in '3<' '2>>'; do
+  cat upload > in
+  expect_exit 0 sh -c "\"\$PROGRAM\" in in $redirect in"
   cmp expected in
 done
 
