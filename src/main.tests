@@ -2,6 +2,7 @@
 import file_details
 import sim
 import tasks
+import unix
 import server/scenarios {
   CommandResult, check_all_or_nothing, check_concurrent, main_host, read_file_bytes, remove_file,
   run_command, set_disk_fault, start_command, write_file,
@@ -137,14 +138,59 @@ fn temporary_file() -> List<u8>? {
 
 test "an upload that arrives during a run in place isn't lost" with scenarios {
   with_tool(() => {
-    set_disk_fault(:slow(1s))
-    process = start_command("in in")
-    while temporary_file() is none { _ = tasks.sleep(100ms) }
-
+    process = start_saving("in in")
     remove_file("in")
     write_file("in", episode)
     expect process.wait_for_exit(1m) == 2
     expect read_file_bytes("in") == episode
+  })
+}
+
+// Starts a run, and returns while its save is waiting for a slow disk.
+fn start_saving(arguments: Str) -> scenarios.HostProcess {
+  set_disk_fault(:slow(1s))
+  process = start_command(arguments)
+  while temporary_file() is none { _ = tasks.sleep(100ms) }
+  set_disk_fault(:ok)  // So that what the test does next is over before the run goes on.
+  process
+}
+
+fn metadata(path: Path) -> unix.Metadata? {
+  main_host().run_function(() => file_details.metadata(path, follow: true))
+}
+
+fn make_private(path: Path) {
+  main_host().run_function(() => file_details.chmod(path, 0o600))
+}
+
+// Edits three bytes of a file, and puts its date back.
+fn edit_keeping_date(path: Path, at: Size) {
+  before = metadata(path) else panic("there's no file to edit")
+  main_host().run_function(() => {
+    file = io.open_to_write(path)
+    file.write_at(at, "NEW")
+    file.close()
+    file_details.set_times(path, before.modified, before.accessed)
+  })
+}
+
+test "an edit that keeps the input's date fails the run, and nothing is saved" with scenarios {
+  output = each("in", "old", "out")
+  with_tool(() => {
+    process = start_saving("in {output}")
+    edit_keeping_date("in", 20)
+    expect process.wait_for_exit(1m) == 2 and process.stderr().contains("has changed")
+    expect read_file_bytes("in") == upload().replace("s0s", "NEW")
+    expect read_file_bytes("old") == "old".bytes and read_file_bytes("out") is none
+  })
+}
+
+test "a file that's made private during a run stays private" with scenarios {
+  output: Path = each("in", "old")
+  with_tool(() => {
+    process = start_saving("in {output}")
+    make_private(output)
+    expect process.wait_for_exit(1m) is not none and metadata(output)?.mode == 0o600
   })
 }
 
