@@ -249,6 +249,91 @@ test "a run in place doesn't undo what another program does meanwhile" with scen
   })
 }
 
+// Does something just before one of a run's file operations. Returns the run's result, or none if
+// that came too late to be seen.
+fn run_disturbed(output: Str, operation: Int, disturb: concurrent fn()) -> CommandResult? {
+  (result, was_late) = sim.pause_at_file_operation(
+    operation,
+    1m,
+    () => run_command("in {output}"),
+    _ => {
+      _ = tasks.sleep(1s)
+      is_late = is_about_to_rename(output)
+      disturb()
+      is_late
+    },
+  )
+
+  is_late = try was_late
+  expect operation < max_operations and temporary_file() is none
+  if result.exit_code != 0 {
+    expect result.exit_code == 2 and result.stderr.contains("has changed")
+  }
+
+  if is_late and result.exit_code == 0 { none } else { result }
+}
+
+test "an edit that keeps the date is in the output, or nothing is saved" with scenarios {
+  output = each("in", "old", "out")
+  operation = each(1..=max_operations)
+  edited = upload().replace("s0s", "NEW")
+  with_tool(() => {
+    result = run_disturbed(output, operation, () => edit_keeping_date("in", 20)) else return
+    if result.exit_code == 0 {
+      expect plain.parse(edited) is some(parsed)
+        and read_file_bytes(output) == plain.rearranged(parsed.tracks)
+    } else {
+      expect read_file_bytes("in") == edited
+      expect read_file_bytes("old") == "old".bytes and read_file_bytes("out") is none
+    }
+  })
+}
+
+// A way to change who may use a file, and the permissions that it then has.
+table Restriction | mode: Int | user: Int | group: Int {
+  new_mode        | 0o600     | 0         | 0
+  new_owner       | 0o644     | 7         | 0
+  new_group       | 0o644     | 0         | 7
+  private_file    | 0o600     | 0         | 0
+}
+
+fn restrict(path: Path, how: Restriction) {
+  main_host().run_function(() => match how {
+    :new_mode => file_details.chmod(path, how.mode)
+    :new_owner | :new_group => file_details.chown(path, how.user, how.group)
+    :private_file => {
+      io.remove(path)
+      io.save_private(path, upload())
+    }
+  })
+}
+
+test "a run doesn't undo a change to its output's permissions" with scenarios {
+  output: Path = each("in", "old", "link", "out")
+  how = if "{output}" == "out" { Restriction.private_file } else { each(Restriction.all) }
+  operation = each(1..=max_operations)
+  with_tool(() => {
+    main_host().run_function(() => file_details.make_symlink("old", "link"))
+    file: Path = if "{output}" == "link" { "old" } else { output }
+    _ = run_disturbed("{output}", operation, () => restrict(file, how)) else return
+    expect metadata(file) is some(now)
+      and (now.mode, now.user, now.group) == (how.mode, how.user, how.group)
+  })
+}
+
+test "reading the files doesn't fail a run" with scenarios {
+  output = each("in", "old")
+  operation = each(1..=max_operations)
+  with_tool(() => {
+    result = run_disturbed(output, operation, () => main_host().run_function(() => {
+      expect not io.read("in").is_empty() and not io.read("old").is_empty()
+    }))
+
+    expect result is none or result?.exit_code == 0
+    expect read_file_bytes(output) == plain.rearranged(tracks())
+  })
+}
+
 // Opens a file as another program would, which has it open for writing until the result is dropped.
 fn open_to_write(path: Path) -> io.File {
   main_host().run_function(() => io.open_to_write(path, create: false))
