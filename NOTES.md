@@ -42,8 +42,15 @@
 - Bytes of the data box that belong to no sample are left out, and the report counts them.
 - A recording with no sound or picture samples needs only its index before it can play.
 - The input has to be a regular file, since its index may be at the end.
-- A run in place fails, and leaves the file alone, if that has been changed, replaced or removed
-  meanwhile, even by another run. It looks just before its rename, and can miss a change in between.
+- A file has *changed* if it's been written to, or given another date, other permissions, or another
+  name or hard link. The system records all of those alike. Reading it isn't a change.
+- A run fails with exit code 2, and saves nothing, if its input changes meanwhile, or if the file
+  that it's replacing changes during the save. It looks just before its rename, and can miss a
+  change in between.
+- A run in place also fails if its file is replaced or removed, even by another run. A run to
+  another output then finishes from the file that it has open, unless that has a new size or date.
+- If another output is created, replaced or removed during its save, the save begins again, with the
+  permissions of what's there now. So of two runs that save one output, the last to finish wins.
 - A run in place fails with exit code 2 if another program has the file open for writing. It asks
   before it reads the recording, so an unfinished upload isn't called damaged, and again just before
   its rename.

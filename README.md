@@ -51,8 +51,10 @@ chapter whose new end is between two ticks lasts until the later one.
 command can't tell which pictures stand by themselves.
 
 ## Your files
-A run in place, under any name, leaves the file alone if another program has it open for writing,
-as an uploader may. It says so, with exit code 2.
+A run in place, under any name, leaves the file alone if another program has it open for writing, as
+an uploader may. It says so, with exit code 2. If the input, or the file that's being replaced, is
+edited or has its permissions changed during a run, the exit code is 2 and nothing is saved. Putting
+the file's date back doesn't hide that, and merely reading a file fails no run.
 
 These are the limits to how your files are protected, with or without options:
 - A run in place goes ahead where the system can't tell whether the file is open for writing, and
@@ -60,7 +62,10 @@ These are the limits to how your files are protected, with or without options:
   that's yours, or anyone's if you're root. Nor can it tell if the run's own standard error is that
   file.
 - A run to another output goes ahead even if its input or its output is open for writing. So it may
-  copy an unfinished upload, or replace one.
+  copy an unfinished upload. It also replaces any file that arrives at the output's name.
+- An edit that keeps the input's size and date is missed if the system doesn't record it, as with
+  some writes through a memory mapping, on FAT, or within a clock tick of the last change. A run to
+  another output also misses it if the input is then removed or replaced.
 - If you send standard error to the input, as with `2>> INPUT`, the report or the message is written
   into it.
 - If the input is the hidden temporary file that a killed run left for the same output, it's removed

@@ -12,6 +12,7 @@ import ./excerpt { Excerpt, TooManyTicks }
 import ./index { Kind }
 import ./plan { Plan }
 import ./rearrange { Job, NothingToPlay, Report }
+import ./version { Version }
 
 // The only way that a file is changed is by a save, which replaces all of it or nothing.
 claim never uses files except [
@@ -29,7 +30,10 @@ claim before io.save_or_print(_, _) { Plan.new returned _ }
 claim before save_by_writer(_, _, _) { Plan.new returned _ }
 
 // An excerpt is only written once its output has been found not to be the input.
-claim before save_by_writer(_, _, _) { Options.excerpt returned none }
+claim before save_by_writer(output, _, _) {
+  Options.excerpt returned none
+    or any io.open(input) returned _ { is_input(output, input) returned false }
+}
 
 claim before io.save_or_print(output, _) {
   Options.excerpt returned none
@@ -70,33 +74,35 @@ data ReplacesInput {}
 // Whatever that program wrote next would go to the file that had been replaced.
 data OpenForWriting {}
 
+// Another file has taken the name that was being saved, or the one that had it is gone.
+data NameTaken {}
+
+// The recording that's being read, and how it was when it was opened.
+type Input { file: io.File, opened: Version }
+
 // A file is only replaced once all of the output is on disk, so the output may be the input.
 fn rearrange_file(input: Path, output: Path?, wanted: Excerpt?) -> Report {
   // This is asked first, since the name may lead to a newer file by the time that the input is
   // open.
   is_in_place = is_input(output, input)
-  file = io.open(input)
-  opened = file.stat()
-  if opened.kind is not :file { fail file.error(:not_file) }
+  source = Input.open(input)
   if is_in_place and wanted is not none { fail ReplacesInput {} }
   if is_in_place {
     refuse_if_open_for_writing(output else fail PrintsIntoInput {})
   }
 
-  size = file.size()
-  job = rearrange.prepare(
-    size,
-    (at, edit into) => read_exactly(file, at, edit into),
-    excerpt: wanted,
-  )
+  size = source.file.size()
+  job = rearrange.prepare(size, (at, edit into) => source.read(at, edit into), excerpt: wanted)
   report = job.report(size)
 
   // A signal cancels the save, so that it removes its temporary file, which may be huge.
   (_, received) = sockets.until_signal([:int, :term, :hup], 5s, () => {
     if is_in_place and output is some(path) {
-      replace_if_unchanged(path, opened, write => copy_from(file, opened, job, write))
+      save_in_place(path, source, job)
+    } else if output is some(path) and is_file_or_free(path) {
+      save_elsewhere(path, source, job)
     } else {
-      io.save_or_print(output, write => copy_from(file, opened, job, write))
+      io.save_or_print(output, write => source.copy_out(job, write))
     }
   })
 
@@ -123,36 +129,88 @@ fn refuse_if_open_for_writing(path: Path) {
 
 fn is_standard_error(path: Path) -> Bool { io.is_same_file(path, "/dev/stderr") }
 
-// This is called inside the save, so that a recording that's still being written isn't saved.
-fn copy_from(file: io.File, opened: io.Stat, job: Job, write: fn([u8]) fails io.Error) {
-  _ = job.write_output((at, edit into) => read_exactly(file, at, edit into), write)
-  if file.stat() != opened { fail file.error(:changed) }
+// Whether a name leads to a regular file or to nothing, and not to a stream. A name for a
+// descriptor, such as /dev/stdout, is a stream even if it leads to a file.
+fn is_file_or_free(path: Path) -> Bool {
+  target = file_details.resolve_link(path) catch io.Error { reason: :denied, .. } { return false }
+  found = io.stat_no_follow(target) else return true
+  found.kind is :file
 }
 
-// Saves over a file, unless it's open for writing, or has been changed, replaced or removed since
-// it was `seen`.
-fn replace_if_unchanged<E>(
-  path: Path,
-  seen: io.Stat,
-  fill: fn(fn([u8]) fails io.Error) fails E | io.Error,
-) {
-  claim if succeeds { last io.stat(path) returned now and now == seen }
+fn save_in_place(path: Path, input: Input, job: Job) {
+  replace_if_unchanged(path, input.opened, input, job, is_in_place: true) catch NameTaken(_) {
+    fail io.error(path, :changed)
+  }
+}
+
+// Of two runs that save one output, the last to finish wins. A save keeps the permissions of the
+// file that was there when it began, so it has to begin again if that's been replaced.
+fn save_elsewhere(path: Path, input: Input, job: Job) {
+  loop {
+    replace_if_unchanged(
+      path,
+      version_at(path),
+      input,
+      job,
+      is_in_place: false,
+    ) catch NameTaken(_) {
+      continue
+    }
+
+    return
+  }
+}
+
+// Saves the output, unless the input has changed, or what's at `path` is no longer as it was
+// `seen`.
+fn replace_if_unchanged(path: Path, seen: Version?, input: Input, job: Job, is_in_place: Bool) {
+  claim if succeeds { last version_at(path) returned now and now == seen }
 
   // Flushing a large file takes seconds, so the looks come after that, just before the rename. The
-  // one for changes is last, to catch a program that writes and closes the file between the two.
+  // one at `path` is last, to catch a program that writes and closes the file between two of them.
   claim before refuse_if_open_for_writing(_) { Writer.sync returned _ }
-  claim before io.stat(_) { refuse_if_open_for_writing(path) returned _ }
+  claim before version_at(_) {
+    Writer.sync returned _ and (not is_in_place or refuse_if_open_for_writing(path) returned _)
+  }
 
   save_by_writer(path, (edit writer) => {
-    fill(bytes => writer.add(bytes))
+    input.copy_out(job, bytes => writer.add(bytes))
     writer.sync()
-    refuse_if_open_for_writing(path)
-    if io.stat(path) != seen { fail io.error(path, :changed) }
+    if is_in_place { refuse_if_open_for_writing(path) }
+    input.refuse_if_changed()
+
+    now = version_at(path)
+    if now == seen { return }
+    if now is some(new) and seen is some(earlier) and new.is_same_file(earlier) {
+      fail io.error(path, :changed)
+    }
+
+    fail NameTaken {}
   })
 }
 
-fn read_exactly(file: io.File, at: Size, edit into: [u8]) {
-  if file.read_at(at, edit into) < into.size { fail file.error(:changed) }
+fn version_at(path: Path) -> Version? { Version.of(try file_details.metadata(path, follow: true)) }
+
+fn Input.open(path: Path) -> Input {
+  file = io.open(path)
+  metadata = file_details.metadata_of(file)
+  if metadata.kind is not :file { fail file.error(:not_file) }
+  Input { file, opened: Version.of(metadata) }
+}
+
+fn Input.read(self, at: Size, edit into: [u8]) {
+  if @file.read_at(at, edit into) < into.size { fail @file.error(:changed) }
+}
+
+// This is called inside the save, so that a recording that's still being written isn't saved.
+fn Input.copy_out(self, job: Job, write: fn([u8]) fails io.Error) {
+  _ = job.write_output((at, edit into) => @read(at, edit into), write)
+  @refuse_if_changed()
+}
+
+fn Input.refuse_if_changed(self) {
+  now = Version.of(file_details.metadata_of(@file))
+  if not now.has_bytes_of(@opened) { fail @file.error(:changed) }
 }
 
 fn main() -> u8 {

@@ -194,6 +194,35 @@ test "a file that's made private during a run stays private" with scenarios {
   })
 }
 
+test "an edit to an old output fails the run, and is kept" with scenarios {
+  with_tool(() => {
+    process = start_saving("in old")
+    edit_keeping_date("old", 0)
+    expect process.wait_for_exit(1m) == 2 and read_file_bytes("old") == "NEW".bytes
+  })
+}
+
+test "a run to another output finishes if its input is removed" with scenarios {
+  with_tool(() => {
+    process = start_saving("in out")
+    main_host().run_function(() => io.remove("in"))
+    expect process.wait_for_exit(1m) == 0 and read_file_bytes("out") == plain.rearranged(tracks())
+  })
+}
+
+test "an edit isn't hidden by giving the input another name" with scenarios {
+  is_moved = each(true, false)
+  with_tool(() => {
+    process = start_saving("in out")
+    edit_keeping_date("in", 20)
+    main_host().run_function(() => {
+      if is_moved { io.rename("in", "other") } else { file_details.make_hard_link("in", "other") }
+    })
+
+    expect process.wait_for_exit(1m) == 2 and read_file_bytes("out") is none
+  })
+}
+
 type Meddling = replace | rewrite | append | remove
 
 // Changes the file named in, as another program might.

@@ -230,11 +230,56 @@ def growing_input():
     assert process.returncode == 2 and b"changed" in report, report
 
 
+def edit_keeping_date(path):
+    before = os.stat(path)
+    with open(path, "r+b") as file:
+        file.seek(20)
+        file.write(b"NEW")
+    os.utime(path, ns=(before.st_atime_ns, before.st_mtime_ns))
+
+
+def make_private(path):
+    os.chmod(path, 0o600)
+
+
+def read_start(path):
+    with open(path, "rb") as file:
+        return file.read(23)
+
+
+def run_disturbed(output, disturb, path):
+    """Stops a run during its save, does something to a file, and returns the run's exit code."""
+    write_upload("busy/in", [Track(0, 1, 1, [256 * MIB])])
+    write_upload("busy/old", [])
+    for name in ["busy/in", "busy/old"]:
+        os.chmod(name, 0o644)
+    process = start("busy/in", output)
+    while not any(name.startswith(".") for name in os.listdir("busy")):
+        assert process.poll() is None, process.stderr.read()
+    process.send_signal(signal.SIGSTOP)
+    disturb(path)
+    process.send_signal(signal.SIGCONT)
+    process.communicate()
+    assert sorted(os.listdir("busy")) == ["in", "old"]
+    return process.returncode
+
+
+def changes_during_a_save():
+    os.mkdir("busy")
+    for output in ["busy/in", "busy/old"]:
+        assert run_disturbed(output, edit_keeping_date, "busy/in") == 2
+        assert read_start("busy/in").endswith(b"NEW") and b"data" in read_start("busy/old")
+        assert run_disturbed(output, make_private, output) == 2
+        assert os.stat(output).st_mode & 0o777 == 0o600
+        assert run_disturbed(output, read_start, output) == 0
+
+
 long_episode()
 growing_input()
 widening()
 excerpts_near_four_gib()
 input_with_wide_offsets()
+changes_during_a_save()
 interruptions()
 interruption_while_planning()
 minute_of_endless()
