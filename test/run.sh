@@ -81,5 +81,12 @@ for redirect in '3<' '2>>'; do
   cmp expected in
 done
 
+# The report is left out if it would end up in the recording, but a failure's message isn't.
+"$PROGRAM" upload - > both 2>&1
+cmp expected both
+"$PROGRAM" upload - 2>&1 | cmp expected -
+expect_exit 1 sh -c '"$PROGRAM" text - 2>&1'
+expect_text out "isn't a REEL recording"
+
 expect_exit 0 "$PROGRAM" --help
 expect_text out usage
