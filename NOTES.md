@@ -26,6 +26,9 @@
 10. Making an excerpt never changes its input, apart from the limits that README.md gives.
 11. Two ways of writing the same time give the same excerpt.
 12. Times in whole seconds give the same bytes and report as they did before fractions were allowed.
+13. Apart from the limits in README.md, a run never loses what another program writes to my
+    recording, or undoes a change to its permissions.
+14. When a run succeeds, its output holds the recording and nothing else.
 
 ## Other rules
 - Time is cut into *slots* of half a second, counted from time 0, whenever the recording begins. A
@@ -56,6 +59,8 @@
   its rename.
 - Ctrl-C removes the output's hidden temporary file. A kill or a crash can leave it behind, until
   the next run saves that output. On a pipe that nobody is reading, Ctrl-C takes 5 seconds.
+- The report is left out if standard error is the output's file, pipe or socket, under any name. A
+  terminal shows both.
 - Standard output may not be redirected to the input. That's refused before anything is written.
 - On standard output, a failure while copying leaves a partial recording, and a nonzero exit code.
 

@@ -10,8 +10,10 @@ the container, which is invented, and [NOTES.md](NOTES.md) has the rules.
 
 The output may be the input itself, or `-` for standard output. A file is only replaced once all of
 the new one is on disk. The report goes to standard error, and also counts any wide offsets and any
-unused bytes that were left out. The exit code is 1 for a damaged recording, and 2 for a wrong
-command line, an excerpt that's refused, or a file that can't be read or written.
+unused bytes that were left out. It's omitted if standard error leads to the same file or pipe as
+the recording, as with `2>&1`, but a failure's message is always printed. The exit code is 1 for a
+damaged recording, and 2 for a wrong command line, an excerpt that's refused, or a file that can't
+be read or written.
 
 Samples are copied in pieces of 256 KiB, and the old and new indexes are held in memory. A recording
 of 5 GB, with 830,000 samples in three hours, took 31 MB. Five minutes of two uncompressed sound

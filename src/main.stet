@@ -11,7 +11,7 @@ import ./damage { Damage }
 import ./excerpt { Excerpt, TooManyTicks }
 import ./index { Kind }
 import ./plan { Plan }
-import ./rearrange { Job, NothingToPlay, Report }
+import ./rearrange { Job, NothingToPlay }
 import ./version { Version }
 
 // The only way that a file is changed is by a save, which replaces all of it or nothing.
@@ -81,7 +81,7 @@ data NameTaken {}
 type Input { file: io.File, opened: Version }
 
 // A file is only replaced once all of the output is on disk, so the output may be the input.
-fn rearrange_file(input: Path, output: Path?, wanted: Excerpt?) -> Report {
+fn rearrange_file(input: Path, output: Path?, wanted: Excerpt?) {
   // This is asked first, since the name may lead to a newer file by the time that the input is
   // open.
   is_in_place = is_input(output, input)
@@ -94,6 +94,7 @@ fn rearrange_file(input: Path, output: Path?, wanted: Excerpt?) -> Report {
   size = source.file.size()
   job = rearrange.prepare(size, (at, edit into) => source.read(at, edit into), excerpt: wanted)
   report = job.report(size)
+  has_report = not would_hold_report(output)
 
   // A signal cancels the save, so that it removes its temporary file, which may be huge.
   (_, received) = sockets.until_signal([:int, :term, :hup], 5s, () => {
@@ -107,7 +108,14 @@ fn rearrange_file(input: Path, output: Path?, wanted: Excerpt?) -> Report {
   })
 
   if received is some(signal) { Signals.exit_with_signal(signal) }
-  report
+  if has_report {
+    for line in report.lines() { io.print_error(line) }
+  }
+}
+
+// Whether the report would end up inside the output. A terminal only shows the two.
+fn would_hold_report(output: Path?) -> Bool {
+  is_standard_error(output else "/dev/stdout") and not Terminal.is_terminal(:error)
 }
 
 fn is_input(output: Path?, input: Path) -> Bool {
@@ -219,7 +227,7 @@ fn main() -> u8 {
   }
 
   wanted = options.excerpt()
-  report = rearrange_file(options.input.path(), options.output.path(), wanted) catch failure {
+  rearrange_file(options.input.path(), options.output.path(), wanted) catch failure {
     return match failure {
       Damage(damage) => io.report(1, "index-to-front: {options.input}: {damage.message}")
       PrintsIntoInput(_) =>
@@ -238,7 +246,5 @@ fn main() -> u8 {
     }
   }
 
-  // Standard output may be carrying the recording.
-  for line in report.lines() { io.print_error(line) }
   0
 }
