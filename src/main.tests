@@ -507,6 +507,49 @@ test "a file that was written sample by sample is regrouped, once" with scenario
   expect_printed(in_half_seconds(), in_half_seconds(), before: 308, after: 308)
 }
 
+// Two seconds of sound and picture, with the index first and a chunk at each of these offsets.
+fn two_seconds(data: Str, sound: [Int], picture: [Int]) -> List<u8> {
+  used = [timed(0, 1, 0, "s1 s2", [1, 1]), timed(1, 1, 0, "p1 p2", [1, 1])]
+  chunks = [sound.map(offset => (1, offset)), picture.map(offset => (1, offset))]
+    + List.filled(5, List<(Int, Int)>())
+  recording(used + List.filled(5, timed(0, 8000, 0, "", [])), 0, Layout { data, chunks })
+}
+
+fn in_order() -> List<u8> { two_seconds("s1p1s2p2", [300, 304], [302, 306]) }
+
+// Runs a command, and returns its report and whether it left the file named in untouched.
+fn run_and_watch(arguments: Str) -> (Text, Bool) {
+  before = metadata("in") else panic("there's no input")
+  _ = tasks.sleep(1s)
+  result = run_command(arguments)
+  expect result.exit_code == 0 and result.stdout == ""
+  after = metadata("in") else panic("the input is gone")
+  (result.stderr, unix.Metadata { ..after, accessed: before.accessed } == before)
+}
+
+test "a second run in place leaves the file untouched" with scenarios {
+  ready = "playback starts after 304 of 308 bytes\n"
+  with_tool(() => {
+    write_file("in", two_seconds("s1s2p2p1", [300, 302], [306, 304]))
+    expect run_and_watch("in in")
+      == ("before: playback starts after 308 of 308 bytes\nafter:  {ready}", false)
+    expect run_and_watch("in in") == ("before: {ready}after:  {ready}", true)
+    expect read_file_bytes("in") == in_order()
+    expect run_command("--from 0 in in") == failure(2, "in: an excerpt can't replace its input")
+  })
+}
+
+test "a file that only has unused bytes at its end is rewritten, and still copied" with scenarios {
+  with_tool(() => {
+    write_file("in", two_seconds("s1p1s2p2xyz", [300, 304], [302, 306]))
+    expect run_command("in in").stderr.ends_with("unused bytes left out: 3\n")
+    expect run_command("in out").stderr.starts_with("before: playback starts after 304 of 308 ")
+    expect read_file_bytes("in") == in_order() and read_file_bytes("out") == in_order()
+    process = start_command("out -")
+    expect process.wait_for_exit(1m) == 0 and process.stdout_bytes() == in_order()
+  })
+}
+
 test "half seconds are counted exactly from time 0, at odd rates too" with scenarios {
   used = [timed(1, 100, 49, "P49 P50 P99 P100", [1, 49]), timed(0, 3, 0, "s0 s1 s2 s3", [])]
   input = Layout {
