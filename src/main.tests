@@ -7,6 +7,7 @@ import server/scenarios {
   CommandResult, check_all_or_nothing, check_concurrent, main_host, read_file_bytes, remove_file,
   run_command, set_disk_fault, start_command, write_file,
 }
+import ./generated
 import ./plain { Chunk, Track, box, file_of, index_box, track_of }
 
 const episode: [u8] = embed "../examples/episode.reel"
@@ -536,6 +537,26 @@ test "a second run in place leaves the file untouched" with scenarios {
     expect run_and_watch("in in") == ("before: {ready}after:  {ready}", true)
     expect read_file_bytes("in") == in_order()
     expect run_command("--from 0 in in") == failure(2, "in: an excerpt can't replace its input")
+  })
+}
+
+test "a run in place touches a file just when its bytes would change" (seed: u32) with scenarios {
+  made = generated.from_seed(seed)
+  expected = plain.rearranged(made.tracks)
+  (arguments, output) = each(("in in", "in"), ("in link", "in"), ("link hard", "hard"))
+  with_tool(() => {
+    main_host().run_function(() => file_details.make_symlink("in", "link"))
+    for file in [made.file, expected] {
+      write_file("in", file)
+      main_host().run_function(() => {
+        io.remove("hard")
+        file_details.make_hard_link("in", "hard")
+      })
+
+      report = run_command("in out").stderr
+      expect run_and_watch(arguments) == (report, file == expected)
+      expect read_file_bytes(output) == expected
+    }
   })
 }
 
