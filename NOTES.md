@@ -14,7 +14,8 @@
 1. Without options, every sample keeps its bytes, its track and its time. None is lost or added.
 2. The index comes first, and no sample is stored after one from a later half second.
 3. An offset is wide only when a narrow one can't reach, counting the index's own size.
-4. Running the command on its own output, with no options, changes nothing.
+4. Running the command on its own output, with no options, changes nothing. In place, it doesn't
+   touch the file.
 5. A damaged recording is refused with a reason, and a run that fails leaves my files as they were.
 6. A recording of any size is copied in small pieces, and its samples are never all in memory.
 7. The bytes reported hold the index and everything up to the end of the opening, and one byte fewer
@@ -57,6 +58,8 @@
 - A run in place fails with exit code 2 if another program has the file open for writing. It asks
   before it reads the recording, so an unfinished upload isn't called damaged, and again just before
   its rename.
+- A run in place that would change no byte reads only the index, and works on a read-only file. It's
+  still refused if the file is open for writing, or changes meanwhile.
 - Ctrl-C removes the output's hidden temporary file. A kill or a crash can leave it behind, until
   the next run saves that output. On a pipe that nobody is reading, Ctrl-C takes 5 seconds.
 - The report is left out if standard error is the output's file, pipe or socket, under any name. A

@@ -53,6 +53,9 @@ chapter whose new end is between two ticks lasts until the later one.
 command can't tell which pictures stand by themselves.
 
 ## Your files
+If a run in place would write the very bytes that are there, it leaves the file untouched, with its
+date and its hard links. The report and the exit code are the same.
+
 A run in place, under any name, leaves the file alone if another program has it open for writing, as
 an uploader may. It says so, with exit code 2. If the input, or the file that's being replaced, is
 edited or has its permissions changed during a run, the exit code is 2 and nothing is saved. Putting

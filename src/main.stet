@@ -18,6 +18,7 @@ import ./version { Version }
 claim never uses files except [
   files.read,
   io.save_or_print,
+  io.sync_parent,
   save_by_writer,
   Writer.add,
   Writer.sync,
@@ -146,6 +147,18 @@ fn is_file_or_free(path: Path) -> Bool {
 }
 
 fn save_in_place(path: Path, input: Input, job: Job) {
+  claim before save_by_writer(_, _, _) {
+    Job.changes_nothing returned false or is_file_or_free returned false
+  }
+
+  if is_file_or_free(path)
+      and job.changes_nothing(input.file.size(), (at, edit into) => input.read(at, edit into)) {
+    // The run that saved it may have been killed before its rename was on disk.
+    io.sync_parent(file_details.resolve_link(path))
+    if version_at(path) != input.opened { fail io.error(path, :changed) }
+    return
+  }
+
   replace_if_unchanged(path, input.opened, input, job, is_in_place: true) catch NameTaken(_) {
     fail io.error(path, :changed)
   }

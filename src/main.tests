@@ -543,7 +543,8 @@ test "a second run in place leaves the file untouched" with scenarios {
 test "a run in place touches a file just when its bytes would change" (seed: u32) with scenarios {
   made = generated.from_seed(seed)
   expected = plain.rearranged(made.tracks)
-  (arguments, output) = each(("in in", "in"), ("in link", "in"), ("link hard", "hard"))
+  (arguments, output): (Text, Path) =
+    each(("in in", "in"), ("in link", "in"), ("link hard", "hard"))
   with_tool(() => {
     main_host().run_function(() => file_details.make_symlink("in", "link"))
     for file in [made.file, expected] {
@@ -555,7 +556,7 @@ test "a run in place touches a file just when its bytes would change" (seed: u32
 
       report = run_command("in out").stderr
       expect run_and_watch(arguments) == (report, file == expected)
-      expect read_file_bytes(output) == expected
+      expect main_host().run_function(() => io.read(output)) == expected
     }
   })
 }

@@ -167,6 +167,27 @@ pub fn Job.write_output<E>(
   transcript
 }
 
+// Whether the input already has the very bytes of the output. No sample has to be read: a file that
+// starts with the new index has each one where that puts it, and they fill its data box.
+pub fn Job.changes_nothing<E>(
+  self,
+  file_size: Size,
+  read_at: fn(Size, edit [u8]) fails E,
+  piece_size: pieces.PieceSize = pieces.piece_size,
+) -> Bool {
+  if file_size != @output.data_start + @output.data_size() { return false }
+
+  var at = 0
+  for expected in @output.header().chunks(piece_size) {
+    var found = List.filled(expected.size, u8(0))
+    read_at(at, edit found)
+    if found != expected { return false }
+    at += expected.size
+  }
+
+  true
+}
+
 // Returns how many of each track's bytes come before the output's first sample.
 fn Job.skipped_bytes(self) -> List<Size> {
   claim are_skipped(self, result)

@@ -49,6 +49,26 @@ test "a second run changes nothing" (seed: u32, from_end: u8, piece_size: SmallP
   expect rearranged(once, limits) == once
 }
 
+fn changes_nothing(file: [u8], piece_size: SmallPiece) -> Bool {
+  job = prepare(file.size, (at, edit into) => plain.read_at(file, at, edit into))
+  job.changes_nothing(file.size, (at, edit into) => plain.read_at(file, at, edit into), piece_size)
+}
+
+test "a file is only called finished if the output is the same" (seed: u32, piece: SmallPiece) {
+  made = generated.from_seed(seed)
+  output = plain.rearranged(made.tracks)
+  expect changes_nothing(output, piece)
+  expect changes_nothing(made.file, piece) == (made.file == output)
+
+  // These have the output's size, and a few are valid recordings that belong in another order.
+  for at, byte in output {
+    var file = copy output
+    file[at] = byte +% 1
+    parsed = plain.parse(file) else continue
+    expect changes_nothing(file, piece) == (file == plain.rearranged(parsed.tracks))
+  }
+}
+
 test "the report counts just the bytes that playback needs" (seed: u32, from_end: u8) {
   made = generated.from_seed(seed)
   (output, report) =

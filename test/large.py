@@ -122,6 +122,11 @@ def long_episode():
     subprocess.run([PROGRAM, "episode", "episode"], check=True, capture_output=True)
     check_output("episode", tracks)
 
+    before = os.stat("episode")
+    subprocess.run([PROGRAM, "episode", "episode"], check=True, capture_output=True)
+    after = os.stat("episode")
+    assert (after.st_ino, after.st_ctime_ns) == (before.st_ino, before.st_ctime_ns)
+
 
 def near_four_gib(excess):
     """With every offset narrow, the last of its 12 chunks would start `excess` bytes out of reach.
