@@ -103,6 +103,14 @@ test "a file that can't be read or written is named" with scenarios {
   })
 }
 
+test "a folder is called a folder" with scenarios {
+  arguments = each("uploads -", "uploads uploads", "--from 1 uploads out", "in uploads")
+  with_tool(() => {
+    write_file("uploads/a.reel", upload())
+    expect run_command(arguments) == failure(2, `"uploads": it's a folder`)
+  })
+}
+
 test "the command line is checked" with scenarios {
   with_tool(() => {
     expect run_command("in").exit_code == 2

@@ -39,6 +39,7 @@ mkfifo pipe
 expect_exit 2 "$PROGRAM" pipe new
 expect_text err "it's a pipe"
 expect_exit 2 "$PROGRAM" . new
+expect_text err "it's a folder"
 
 # The failures left no output, and no temporary file.
 [ "$(LC_ALL=C ls -Am)" = 'err, expected, in, out, pipe, text, upload' ]
