@@ -215,6 +215,7 @@ fn version_at(path: Path) -> Version? { Version.of(try file_details.metadata(pat
 fn Input.open(path: Path) -> Input {
   file = io.open(path)
   metadata = file_details.metadata_of(file)
+  if metadata.kind is :folder { fail file.error(:is_folder) }
   if metadata.kind is not :file { fail file.error(:not_file) }
   Input { file, opened: Version.of(metadata) }
 }
