@@ -424,6 +424,28 @@ test "what's written through an open file is kept, whenever it was opened" with 
   })
 }
 
+test "an upload that takes the file's name and stays open is never replaced" with scenarios {
+  arguments = each("in in", "--from 1 in in")
+  operation = each(1..=max_operations)
+  with_tool(() => {
+    (result, arrived) = sim.pause_at_file_operation(
+      operation,
+      1m,
+      () => run_command(arguments),
+      _ => {
+        is_late = is_about_to_rename("in")
+        write_file("new", episode)
+        main_host().run_function(() => io.rename("new", "in"))
+        (is_late, open_to_write("in"))
+      },
+    )
+
+    (is_late, _) = arrived else return
+    expect operation < max_operations
+    expect is_late or (result.exit_code == 2 and read_file_bytes("in") == episode)
+  })
+}
+
 // Makes a track of some kind, with a sample for each word.
 fn timed(kind: u8, ticks_per_second: Int, first_tick: Int, words: Str, durations: [Int]) -> Track {
   var track = Track { ..track_of(words), kind, ticks_per_second, first_tick }
