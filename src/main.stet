@@ -83,10 +83,10 @@ type Input { file: io.File, opened: Version }
 
 // A file is only replaced once all of the output is on disk, so the output may be the input.
 fn rearrange_file(input: Path, output: Path?, wanted: Excerpt?) {
-  // This is asked first, since the name may lead to a newer file by the time that the input is
-  // open.
-  is_in_place = is_input(output, input)
+  // This is asked twice, since a newer file can take the name between its looks at the two paths.
+  was_in_place = is_input(output, input)
   source = Input.open(input)
+  is_in_place = was_in_place or is_input(output, input)
   if is_in_place and wanted is not none { fail ReplacesInput {} }
   if is_in_place {
     refuse_if_open_for_writing(output else fail PrintsIntoInput {})
