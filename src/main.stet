@@ -202,7 +202,7 @@ fn replace_if_unchanged(path: Path, seen: Version?, input: Input, job: Job, is_i
 
     now = version_at(path)
     if now == seen { return }
-    if now is some(new) and seen is some(earlier) and new.is_same_file(earlier) {
+    if now is some(new) and seen is some(earlier) and new.is_still(earlier) {
       fail io.error(path, :changed)
     }
 

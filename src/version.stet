@@ -23,16 +23,20 @@ pub fn Version.of(file: Metadata) -> Version {
   Version { device, inode, links, size, modified, changed, mode, user, group }
 }
 
-pub fn Version.is_same_file(self, other: Version) -> Bool {
-  @device == other.device and @inode == other.inode
+// Whether this is the file that was seen `earlier`, and not another or one that's being replaced.
+// For an instant during a rename, a name can still lead to a file that has lost it.
+pub fn Version.is_still(self, earlier: Version) -> Bool {
+  @device == earlier.device and @inode == earlier.inode and not @was_removed(earlier)
 }
 
-// Whether an open file can be taken to have the bytes that it had `earlier`. One that has lost its
-// last name meanwhile is judged by its size and date alone, since giving up would lose it.
+// Whether an open file can be taken to have the bytes that it had `earlier`. One that has been
+// removed meanwhile is judged by its size and date alone, since giving up would lose it.
 pub fn Version.has_bytes_of(self, earlier: Version) -> Bool {
   claim if @links > 0 { result == (self == earlier) }
   claim if result { @size == earlier.size and @modified == earlier.modified }
 
-  was_removed = @links == 0 and earlier.links > 0
-  self == earlier or (was_removed and @size == earlier.size and @modified == earlier.modified)
+  self == earlier
+    or (@was_removed(earlier) and @size == earlier.size and @modified == earlier.modified)
 }
+
+fn Version.was_removed(self, earlier: Version) -> Bool { @links == 0 and earlier.links > 0 }
