@@ -391,6 +391,16 @@ test "a paused upload is left alone by a run in place, and copied by another" wi
   })
 }
 
+test "a run in place goes ahead where the system can't tell who is writing" with scenarios {
+  nfs = 0x6969
+  with_tool(() => {
+    main_host().edit_disk(disk => { disk.file_system = nfs })
+    _uploader = open_to_write("in")
+    expect run_command("in in").exit_code == 0
+    expect read_file_bytes("in") == plain.rearranged(tracks())
+  })
+}
+
 test "what's written through an open file is kept, whenever it was opened" with scenarios {
   (input, output): (Text, Text) =
     each(("in", "in"), ("in", "link"), ("link", "./in"), ("in", "far"), ("in", "hard"))
@@ -567,6 +577,18 @@ test "a second run in place leaves the file untouched" with scenarios {
     expect run_and_watch("in in") == ("before: {ready}after:  {ready}", true)
     expect read_file_bytes("in") == in_order()
     expect run_command("--from 0 in in") == failure(2, "in: an excerpt can't replace its input")
+  })
+}
+
+test "a finished file may be read-only, but not open for writing" with scenarios {
+  with_tool(() => {
+    write_file("in", in_order())
+    main_host().run_function(() => file_details.chmod("in", 0o444))
+    expect run_and_watch("in in").1
+
+    main_host().run_function(() => file_details.chmod("in", 0o644))
+    _uploader = open_to_write("in")
+    expect run_command("in in") == failure(2, "in: another program has it open for writing")
   })
 }
 
