@@ -1,14 +1,10 @@
 # Notes
 
 ## Open questions
-- **What should happen when `--from` falls between a track's ticks?** That track can't go back by
-  exactly `--from` at its own tick rate, and rounding each track by itself would break rule 8. So
-  the samples are chosen by the exact `--from`, and all go back by a slightly earlier time, the
-  *shift* below. The excerpt then opens with a pause, which is under a second. It's longest if a
-  chapter with one tick a second starts in the excerpt: `--from 90.75` then gives 0.75 s. The other
-  ways to keep rule 8 are to refuse such a time, or to raise the track's tick rate.
-- **Should a picture or chapter end just after a `--to` that's between its ticks, or just before?**
-  It ends just after, so that it shows to the end, and is never shortened to nothing.
+- **May a run fail because its input was renamed, hard-linked or given other permissions
+  meanwhile?** It does, even to another output, since the system records those just as it does an
+  edit whose date was put back. Nothing is lost, and the run can be repeated. Letting it finish
+  would let such an edit go unseen.
 
 ## Rules that must always hold
 1. Without options, every sample keeps its bytes, its track and its time. None is lost or added.
@@ -16,7 +12,8 @@
 3. An offset is wide only when a narrow one can't reach, counting the index's own size.
 4. Running the command on its own output, with no options, changes nothing. In place, it doesn't
    touch the file.
-5. A damaged recording is refused with a reason, and a run that fails leaves my files as they were.
+5. A damaged recording is refused with a reason, and a run that fails leaves my files as they were,
+   apart from the limits that README.md gives.
 6. A recording of any size is copied in small pieces, and its samples are never all in memory.
 7. The bytes reported hold the index and everything up to the end of the opening, and one byte fewer
    wouldn't.
@@ -60,10 +57,12 @@
   its rename.
 - A run in place that would change no byte reads only the index, and works on a read-only file. It's
   still refused if the file is open for writing, or changes meanwhile.
-- Ctrl-C removes the output's hidden temporary file. A kill or a crash can leave it behind, until
-  the next run saves that output. On a pipe that nobody is reading, Ctrl-C takes 5 seconds.
+- Ctrl-C removes the output's hidden temporary file. A kill or a crash can leave it behind. The next
+  run that saves that output removes it, but may not if two runs were saving it. On a pipe that
+  nobody is reading, Ctrl-C takes 5 seconds.
 - The report is left out if standard error is the output's file, pipe or socket, under any name. A
   terminal shows both.
+- A folder as INPUT is called a folder, with exit code 2.
 - Standard output may not be redirected to the input. That's refused before anything is written.
 - On standard output, a failure while copying leaves a partial recording, and a nonzero exit code.
 
@@ -78,7 +77,8 @@
   Those are compared exactly, even between ticks. Its time goes back by the shift.
 - The *shift* is the latest TIME, no later than `--from`, that's on a tick of every track in which a
   kept sample starts at or after `--from`. So it's `--from` itself whenever that can be done, as it
-  always can in whole seconds.
+  always can in whole seconds. It stays in thousandths, even where the tracks share a closer tick,
+  or the pause that it leaves fills the first half second.
 - A picture or chapter sample that starts before `--from` and ends after it is *carried in*. It
   plays at 0, and its end goes back by the shift. One that would last beyond `--to` is shortened to
   end there. A sample ends at its start plus its duration, the last one too.

@@ -57,9 +57,10 @@ If a run in place would write the very bytes that are there, it leaves the file 
 date and its hard links. The report and the exit code are the same.
 
 A run in place, under any name, leaves the file alone if another program has it open for writing, as
-an uploader may. It says so, with exit code 2. If the input, or the file that's being replaced, is
-edited or has its permissions changed during a run, the exit code is 2 and nothing is saved. Putting
-the file's date back doesn't hide that, and merely reading a file fails no run.
+an uploader may. It says so, with exit code 2. If the input is edited or has its permissions changed
+during a run, the exit code is 2 and nothing is saved. The same goes for an old output, while its
+replacement is being written. Putting the file's date back doesn't hide that, and merely reading a
+file fails no run.
 
 These are the limits to how your files are protected, with or without options:
 - A run in place goes ahead where the system can't tell whether the file is open for writing, and
@@ -71,8 +72,13 @@ These are the limits to how your files are protected, with or without options:
 - An edit that keeps the input's size and date is missed if the system doesn't record it, as with
   some writes through a memory mapping, on FAT, or within a clock tick of the last change. A run to
   another output also misses it if the input is then removed or replaced.
-- If you send standard error to the input, as with `2>> INPUT`, the report or the message is written
-  into it.
+- A file that arrives just before the rename is lost, and so is any other change in that instant.
+  That includes an input that's moved to its excerpt's name.
+- A disk that fails after the rename gives exit code 2, with the new file in place.
+- A new output's mode follows the umask, and not the input.
+- If you send standard error to the input, as with `2>> INPUT`, the report or the message can be
+  written into it.
+- A killed run's hidden temporary file can outlast later saves, if two runs were saving that output.
 - If the input is the hidden temporary file that a killed run left for the same output, it's removed
   as a leftover.
 
@@ -118,8 +124,13 @@ tested. A rule is about the runs that finish, unless it says that something can'
   then only written by a save that replaces all of it, unless the output is a stream, such as
   standard output.
 - **An excerpt is only written after a check has said that its output isn't the input.** That the
-  check is right is only tested. It's made once, at the start, so it misses an input that's moved to
-  the output's name during the run.
+  check is right is only tested. It's made at the start, so it says nothing of an input that's moved
+  to the output's name during the run.
+- **A save looks before it replaces a file.** Once the new file has been flushed, a save in place
+  asks whether the old one is open for writing. Every save then looks at its name, and only succeeds
+  if that finds what it expected: the same file, size, times, mode, owner and group, or still no
+  file. That it expects the right thing, that the looks are right, and which outputs count as files
+  or as in place are only tested.
 
 The rules about samples' bytes and pieces cover the reads and writes that go through
 src/transcript.stet. Today all of the copy's do, but that isn't proved.
@@ -147,9 +158,13 @@ recordings.
   them. The indexes' memory grows with the number of chunks: 2 million of those took about 200 MB.
 - That a kill, a power cut, a failing disk or a second run at the same time leaves the old file or
   the new one, and that Ctrl-C leaves no temporary file.
-- That an input whose size or time changes during the run is refused, and so is one that's also
-  standard output.
-- That a run in place leaves its file alone if another program has replaced it meanwhile.
+- That an input that's edited during the run is refused, even with its date put back, and so is one
+  that's also standard output.
+- That a run in place leaves its file alone if another program has replaced it meanwhile, or has it
+  open for writing.
+- That a change to an output's mode, owner or group is never undone, and that reading fails no run.
+- That a run in place leaves a file untouched just when it would write the same bytes.
+- That the report stays out of the recording, wherever the streams lead.
 
 Sums and indexes that aren't proved to be in range are checked as the program runs, and stop it if
 they aren't.
