@@ -159,7 +159,11 @@ test "an upload that arrives during a run in place isn't lost" with scenarios {
 fn start_saving(arguments: Str) -> scenarios.HostProcess {
   set_disk_fault(:slow(1s))
   process = start_command(arguments)
-  while temporary_file() is none { _ = tasks.sleep(100ms) }
+  while temporary_file() is none {
+    expect process.exit_code() is none
+    _ = tasks.sleep(100ms)
+  }
+
   set_disk_fault(:ok)  // So that what the test does next is over before the run goes on.
   process
 }

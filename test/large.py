@@ -3,6 +3,7 @@
 
 The large inputs are sparse and their outputs go to a pipe, so little disk space is needed.
 """
+import glob
 import itertools
 import os
 import signal
@@ -259,9 +260,15 @@ def run_disturbed(output, disturb, path):
     for name in ["busy/in", "busy/old"]:
         os.chmod(name, 0o644)
     process = start("busy/in", output)
-    while not any(name.startswith(".") for name in os.listdir("busy")):
-        assert process.poll() is None, process.stderr.read()
+    while not glob.glob("busy/.*") and process.poll() is None:
+        time.sleep(0.001)
     process.send_signal(signal.SIGSTOP)
+    if not any(os.path.getsize(name) < 128 * MIB for name in glob.glob("busy/.*")):
+        # This script was held up until the copy was nearly over.
+        process.send_signal(signal.SIGCONT)
+        assert process.wait() == 0, process.stderr.read()
+        return run_disturbed(output, disturb, path)
+
     disturb(path)
     process.send_signal(signal.SIGCONT)
     process.communicate()
