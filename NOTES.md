@@ -1,32 +1,24 @@
 # Notes
 
-## Open questions
-- **May a run fail because its input was renamed, hard-linked or given other permissions
-  meanwhile?** It does, even to another output, since the system records those just as it does an
-  edit whose date was put back. Nothing is lost, and the run can be repeated. Letting it finish
-  would let such an edit go unseen.
-
 ## Rules that must always hold
 1. Without options, every sample keeps its bytes, its track and its time. None is lost or added.
 2. The index comes first, and no sample is stored after one from a later half second.
 3. An offset is wide only when a narrow one can't reach, counting the index's own size.
 4. Running the command on its own output, with no options, changes nothing. In place, it doesn't
    touch the file.
-5. A damaged recording is refused with a reason, and a run that fails leaves my files as they were,
-   apart from the limits that README.md gives.
-6. A recording of any size is copied in small pieces, and its samples are never all in memory.
-7. The bytes reported hold the index and everything up to the end of the opening, and one byte fewer
+5. A damaged recording is refused with a reason.
+6. My files are safe, apart from the limits that README.md gives. A run that fails leaves them as
+   they were, and an excerpt never changes its input. No run loses what another program writes to my
+   recording, or undoes a change to its permissions.
+7. When a run succeeds, its output holds the recording and nothing else.
+8. A recording of any size is copied in small pieces, and its samples are never all in memory.
+9. The bytes reported hold the index and everything up to the end of the opening, and one byte fewer
    wouldn't.
-8. An excerpt has exactly the samples that the rules below keep, with their bytes and tracks. Its
-   tracks stay exactly in step: every sample that isn't carried in goes back by the same time.
-9. Excerpts that meet, such as 0 to 60 and 60 to 120, share no sound sample and lose none between
-   them.
-10. Making an excerpt never changes its input, apart from the limits that README.md gives.
-11. Two ways of writing the same time give the same excerpt.
-12. Times in whole seconds give the same bytes and report as they did before fractions were allowed.
-13. Apart from the limits in README.md, a run never loses what another program writes to my
-    recording, or undoes a change to its permissions.
-14. When a run succeeds, its output holds the recording and nothing else.
+10. An excerpt has exactly the samples that the rules below keep, with their bytes and tracks,
+    however its times are written. Its tracks stay exactly in step: every sample that isn't carried
+    in goes back by the same time.
+11. Excerpts that meet, such as 0 to 60 and 60 to 120, share no sound sample and lose none between
+    them.
 
 ## Other rules
 - Time is cut into *slots* of half a second, counted from time 0, whenever the recording begins. A

@@ -67,6 +67,8 @@ These are the limits to how your files are protected, with or without options:
   what's written afterward is then lost. Only Linux can tell, and only for a file on a local disk
   that's yours, or anyone's if you're root. Nor can it tell if the run's own standard error is that
   file.
+- A run may fail because its input was renamed, hard-linked or given other permissions meanwhile,
+  even a run to another output. Nothing is lost, and it can be run again.
 - A run to another output goes ahead even if its input or its output is open for writing. So it may
   copy an unfinished upload. It also replaces any file that arrives at the output's name.
 - An edit that keeps the input's size and date is missed if the system doesn't record it, as with
