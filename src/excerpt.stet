@@ -224,7 +224,7 @@ fn Excerpt.kept_samples(self, track: Track) -> (u32, u32) {
   playhead.pass_until(round_up_to_tick(from))
   var first = playhead.passed
   proof splits_at(track, first, time_in(track, @from))
-  if can_be_shortened(track.kind) and first > 0 and 1000 * i128(playhead.ticks) > from {
+  if can_play_in_part(track.kind) and first > 0 and 1000 * i128(playhead.ticks) > from {
     first -= 1  // The sample before is carried in.
   }
 
@@ -239,13 +239,13 @@ fn Excerpt.new_durations(self, track: Track, shift: Seconds, first: u32, end: u3
   proved require first <= end <= track.durations.size and shift <= @from
   proved require every sample in first..end { @keeps(track, sample) }
   claim succeeds == every sample in first..end {
-    @moved(track, shift, sample + 1) - @moved(track, shift, sample) <= max_size
+    @new_tick_of(track, shift, sample + 1) - @new_tick_of(track, shift, sample) <= max_size
   }
 
   claim if succeeds {
     result.size == end - first and every i in 0..end - first {
       expand(result.runs)[i]
-        == @moved(track, shift, first + i + 1) - @moved(track, shift, first + i)
+        == @new_tick_of(track, shift, first + i + 1) - @new_tick_of(track, shift, first + i)
     }
   }
 
@@ -254,7 +254,7 @@ fn Excerpt.new_durations(self, track: Track, shift: Seconds, first: u32, end: u3
   if end - first > 1 {
     prove every sample in first + 1..end - 1 {
       expand(track.durations.runs)[sample]
-        == @moved(track, shift, sample + 1) - @moved(track, shift, sample)
+        == @new_tick_of(track, shift, sample + 1) - @new_tick_of(track, shift, sample)
     } by {
       keeps_duration(self, track, shift, sample)
     }
@@ -269,7 +269,7 @@ fn Excerpt.new_durations(self, track: Track, shift: Seconds, first: u32, end: u3
 fn Excerpt.new_duration(self, track: Track, shift: Seconds, sample: u32) -> u32 {
   proved require sample < track.durations.size and @keeps(track, sample) and shift <= @from
   claim if succeeds {
-    result == @moved(track, shift, sample + 1) - @moved(track, shift, sample)
+    result == @new_tick_of(track, shift, sample + 1) - @new_tick_of(track, shift, sample)
   }
 
   to_field(@new_tick(track, shift, sample + 1) - @new_tick(track, shift, sample))
@@ -278,15 +278,17 @@ fn Excerpt.new_duration(self, track: Track, shift: Seconds, sample: u32) -> u32 
 // Returns the excerpt's tick for the start of a sample that's kept, or for the end of the last one.
 fn Excerpt.new_tick(self, track: Track, shift: Seconds, sample: u32) -> i128 {
   proved require sample <= track.durations.size and shift <= @from
-  claim result == @moved(track, shift, sample)
+  claim result == @new_tick_of(track, shift, sample)
 
   var edge = start_milliticks(track, sample)
   if edge < milliticks(track, @from) { return 0 }  // The sample is carried in.
-  if can_be_shortened(track.kind) and @to is some(to) { edge = min(edge, milliticks(track, to)) }
+  if can_play_in_part(track.kind) and @to is some(to) { edge = min(edge, milliticks(track, to)) }
   round_up_to_tick(edge - milliticks(track, shift))
 }
 
-table can_be_shortened(kind: Kind) -> Bool {
+// Whether a sample that reaches past an edge of the excerpt can play for just the time inside. If
+// so, it's carried in at the start, and shortened at the end.
+table can_play_in_part(kind: Kind) -> Bool {
   :sound                => false
   :picture or :chapters => true
 }

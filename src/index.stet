@@ -238,8 +238,9 @@ fn read_chunks(edit fields: Cursor) -> ChunkTable {
   ChunkTable { sample_counts, narrow_offsets, wide_offsets: read_wide_offsets(edit fields) }
 }
 
-// This and the next two grow their lists as items are read, so a false count can't claim any
-// memory.
+// This and the next two grow their lists as items are read, and reserve nothing for the count. A
+// false count can still take about as much memory as the rest of the index box, which is read as
+// items.
 fn read_runs(edit fields: Cursor) -> Runs {
   claim every written: Runs {
     if (old fields.rest).starts_with(runs_bytes(written.runs)) {
@@ -341,7 +342,8 @@ fn read_wide_offsets(edit fields: Cursor) -> List<u64> {
   offsets
 }
 
-pub spec fn size_of(entries: [Entry]) -> Int { 1 + entries.sum(entry => entry.size()) }
+// The size of the index box's body.
+pub spec fn body_size_of(entries: [Entry]) -> Int { 1 + entries.sum(entry => entry.size()) }
 
 pub spec fn Entry.size(self) -> Int {
   29
@@ -352,7 +354,7 @@ pub spec fn Entry.size(self) -> Int {
 
 // How many bytes `encode` gives. Offsets can't be chosen until this is known.
 pub fn encoded_size(entries: [Entry]) -> Size {
-  claim result == size_of(entries)
+  claim result == body_size_of(entries)
 
   1 + entries.sum(entry => entry.encoded_size())
 }
@@ -369,7 +371,7 @@ fn Entry.encoded_size(self) -> Size {
 
 pub fn encode(entries: Index) -> List<u8> {
   require every entry in entries { entry.is_consistent() }
-  claim result.size == size_of(entries)
+  claim result.size == body_size_of(entries)
   claim result == index_bytes(entries)
 
   var body: List<u8> = [u8(entries.size)]

@@ -24,7 +24,8 @@ pub spec fn samples_in(chunks: [Chunk], track: Int) -> Int {
   chunks.sum(chunk => if chunk.track == track { Int(chunk.sample_count) } else { 0 })
 }
 
-pub spec fn size_of(chunks: [Chunk]) -> Int {
+// How many bytes of samples the chunks hold.
+pub spec fn data_size_of(chunks: [Chunk]) -> Int {
   claim result >= 0
 
   chunks.sum(chunk => chunk.size)
@@ -70,7 +71,7 @@ pub fn interleave(tracks: [Track]) -> List<Chunk> {
 
   var playheads = tracks.map(track => Playhead(track))
   var sizes = tracks.map(track => track.sizes.reader())
-  var queue = first_samples(tracks), chunks = List<Chunk>()
+  var queue = starting_queue(tracks), chunks = List<Chunk>()
   while queue.peek() is some(Waiting { track, slot }) {
     // The chunks so far are in order, and the queue has the track whose turn is next on top.
     invariant is_start_of_merge(chunks, tracks) and is_heap(queue.items(), goes_first)
@@ -150,7 +151,8 @@ fn delay_first(edit queue: Heap<Waiting>, delayed: Waiting) {
   queue.replace_first(delayed, goes_first)
 }
 
-fn first_samples(tracks: [Track]) -> Heap<Waiting> {
+// Queues each track that has samples, by the slot of its first one.
+fn starting_queue(tracks: [Track]) -> Heap<Waiting> {
   require tracks.size <= index.max_tracks
   proved require every track in tracks { track.durations.size == track.sizes.size }
   claim is_heap(result.items(), goes_first)

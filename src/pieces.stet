@@ -1,8 +1,9 @@
 // Copies the samples into their new order, one piece of the output at a time.
 //
-// Interleaved chunks are tiny, so reading each by itself would take a system call for every few
-// hundred bytes. Instead, a piece's parts are sorted by where they are in the input, and neighbors
-// are read together. That's usually one read for each track, and no byte is ever read twice.
+// A piece may have many parts: half a second of a track can be small, and the input may have a
+// chunk for every sample. So that each part doesn't take a system call, they're sorted by where
+// they are in the input, and neighbors are read together. That's usually one read for each track,
+// and no byte is ever read twice.
 part proofs/pieces
 
 import ./interleave { Chunk }
@@ -76,7 +77,7 @@ pub fn copy_samples<E>(
   }
 
   claim if succeeds {
-    origins_of(order, sources, skipped).size == interleave.size_of(order)
+    origins_of(order, sources, skipped).size == interleave.data_size_of(order)
   }
 
   claim before Transcript.read(_, _, into, _) { into.size <= max_piece_size }

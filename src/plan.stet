@@ -3,7 +3,7 @@
 part proofs/plan
 
 import ./index { ChunkTable, Entry, Index, Track }
-import ./interleave { Chunk, is_merge_of, samples_in, size_of }
+import ./interleave { Chunk, is_merge_of, samples_in, data_size_of }
 import ./recording { box_header_size, signature }
 import ./runs { expand }
 import ./timing { slot_of }
@@ -34,7 +34,7 @@ pub spec fn header_bytes(entries: [Entry], data_size: Int) -> List<u8> {
     + big_endian_bytes(max(data_size, 0), 8)
 }
 
-pub spec fn size_of_header(entries: [Entry]) -> Int { 8 + 12 + index.size_of(entries) + 12 }
+pub spec fn size_of_header(entries: [Entry]) -> Int { 8 + 12 + index.body_size_of(entries) + 12 }
 
 // The number of samples in each of a track's chunks.
 pub spec fn counts_of(chunks: [Chunk], track: Int) -> [u32] {
@@ -52,7 +52,7 @@ pub spec fn starts_of(chunks: [Chunk], track: Int, data_start: Int) -> [Int] {
   last = chunks.last() else return []
   earlier = chunks[..chunks.size - 1]
   starts = starts_of(earlier, track, data_start)
-  if last.track == track { starts + [data_start + size_of(earlier)] } else { starts }
+  if last.track == track { starts + [data_start + data_size_of(earlier)] } else { starts }
 }
 
 pub spec fn wide_count(entries: [Entry]) -> Int {
@@ -82,7 +82,9 @@ pub fn Plan.new(tracks: [Track], reach: u32 = widening.narrow_reach) -> Plan {
   claim wide_count(result.entries) <= result.chunks.size
   claim every fewer in 0..wide_count(result.entries) {
     every i in result.chunks.size - (fewer + 1)..result.chunks.size {
-      result.data_start - 4 * (wide_count(result.entries) - fewer) + size_of(result.chunks[..i])
+      result.data_start
+          - 4 * (wide_count(result.entries) - fewer)
+          + data_size_of(result.chunks[..i])
         > reach
     }
   }
@@ -189,7 +191,7 @@ fn add_offsets(
 
   proved require placement.offsets.size == chunks.size and placement.narrow_count <= chunks.size
   proved require every i, offset in placement.offsets {
-    offset == data_start + size_of(chunks[..i])
+    offset == data_start + data_size_of(chunks[..i])
       and (i < placement.narrow_count) == (offset <= reach)
   }
 
@@ -199,8 +201,8 @@ fn add_offsets(
   }
 
   claim wide_count(entries) == chunks.size - placement.narrow_count
-  claim index.size_of(entries)
-    == index.size_of(old entries) + 4 * chunks.size + 4 * wide_count(entries)
+  claim index.body_size_of(entries)
+    == index.body_size_of(old entries) + 4 * chunks.size + 4 * wide_count(entries)
 
   for i, offset in placement.offsets {
     invariant entries.size == old entries.size
@@ -213,7 +215,8 @@ fn add_offsets(
     }
 
     invariant wide_count(entries) == max(i - placement.narrow_count, 0)
-    invariant index.size_of(entries) == index.size_of(old entries) + 4 * i + 4 * wide_count(entries)
+    invariant index.body_size_of(entries)
+      == index.body_size_of(old entries) + 4 * i + 4 * wide_count(entries)
 
     edit table = entries[chunks[i].track].chunks
     if i < placement.narrow_count {
@@ -227,14 +230,14 @@ fn add_offsets(
 pub fn Plan.index_end(self) -> Size { @data_start - box_header_size }
 
 pub fn Plan.data_size(self) -> Size {
-  claim result == size_of(@chunks)
+  claim result == data_size_of(@chunks)
 
   @chunks.sum(chunk => chunk.size)
 }
 
 // Returns all of the output that comes before its first chunk.
 pub fn Plan.header(self) -> List<u8> {
-  claim result == header_bytes(@entries, size_of(@chunks)) and result.size == @data_start
+  claim result == header_bytes(@entries, data_size_of(@chunks)) and result.size == @data_start
 
   body = index.encode(@entries)
   concat([

@@ -4,7 +4,7 @@ part proofs/rearrange
 import ./clock_time { Seconds }
 import ./excerpt { Excerpt, TooManyTicks }
 import ./index { Entry, Track }
-import ./interleave { Chunk, samples_in, size_of }
+import ./interleave { Chunk, samples_in, data_size_of }
 import ./pieces { bytes_in, offsets_in, offsets_of, origins_of }
 import ./plan { Place, Plan }
 import ./playback { can_start }
@@ -133,8 +133,8 @@ pub fn Job.write_output<E>(
   // samples that it lists.
   claim every file: List<u8> {
     if succeeds and result.agrees_with(file) and @input.data_body.end <= file.size {
-      result.written.starts_with(plan.header_bytes(@output.entries, size_of(@output.chunks)))
-        and result.written.size == @output.data_start + size_of(@output.chunks)
+      result.written.starts_with(plan.header_bytes(@output.entries, data_size_of(@output.chunks)))
+        and result.written.size == @output.data_start + data_size_of(@output.chunks)
         and every i, entry in @output.entries {
           has_same_samples(result.written, entry, file, @input.entries[i], @first_samples[i])
         }
@@ -199,9 +199,9 @@ fn Job.skipped_bytes(self) -> List<Size> {
 
 pub fn Job.report(self, file_size: Size) -> Report {
   claim result.before.is_right_for(@input.entries, @input.index_body.end)
-  claim result.after.is_right_for(@output.entries, 8 + 12 + index.size_of(@output.entries))
+  claim result.after.is_right_for(@output.entries, 8 + 12 + index.body_size_of(@output.entries))
   claim result.before.file_size == file_size
-    and result.after.file_size == @output.data_start + size_of(@output.chunks)
+    and result.after.file_size == @output.data_start + data_size_of(@output.chunks)
   claim result.wide_offsets == plan.wide_count(@output.entries)
 
   sample_bytes = @input.entries.sum(entry => Int(entry.track.sizes.total))

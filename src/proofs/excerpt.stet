@@ -2,7 +2,7 @@
 part of excerpt
 
 // The excerpt's tick for the edge between a sample and the one before it.
-spec fn Excerpt.moved(self, track: Track, shift: Seconds, sample: Int) -> Int {
+spec fn Excerpt.new_tick_of(self, track: Track, shift: Seconds, sample: Int) -> Int {
   if start_of(track, sample) < time_in(track, @from) { return 0 }
   edge = if track.kind is not :sound and @to is some(to) {
     min(start_of(track, sample), time_in(track, to))
@@ -27,17 +27,18 @@ proof fn keeps_duration(excerpt: Excerpt, track: Track, shift: Seconds, sample: 
   require 0 < sample < track.durations.size - 1 and shift <= excerpt.from
   require excerpt.keeps(track, sample - 1) and excerpt.keeps(track, sample + 1)
   claim expand(track.durations.runs)[sample]
-    == excerpt.moved(track, shift, sample + 1) - excerpt.moved(track, shift, sample)
+    == excerpt.new_tick_of(track, shift, sample + 1) - excerpt.new_tick_of(track, shift, sample)
 }
 
 proof fn has_new_times(excerpt: Excerpt, track: Track, shift: Seconds, first: Int, cut: Track) {
   require shift <= excerpt.from and excerpt.can_shift(track, shift)
   require 0 <= first <= first + cut.durations.size <= track.durations.size
-  require cut.durations.size == 0 or cut.first_tick == excerpt.moved(track, shift, first)
+  require cut.durations.size == 0 or cut.first_tick == excerpt.new_tick_of(track, shift, first)
   require every sample in first..first + cut.durations.size { excerpt.keeps(track, sample) }
   require every i in 0..cut.durations.size {
     expand(cut.durations.runs)[i]
-      == excerpt.moved(track, shift, first + i + 1) - excerpt.moved(track, shift, first + i)
+      == excerpt.new_tick_of(track, shift, first + i + 1)
+        - excerpt.new_tick_of(track, shift, first + i)
   }
 
   claim every i in 0..cut.durations.size {
@@ -47,7 +48,7 @@ proof fn has_new_times(excerpt: Excerpt, track: Track, shift: Seconds, first: In
 
   if cut.durations.size > 0 {
     prove every i in 0..=cut.durations.size {
-      tick_of(cut, i) == excerpt.moved(track, shift, first + i)
+      tick_of(cut, i) == excerpt.new_tick_of(track, shift, first + i)
     }
   }
 }

@@ -19,7 +19,7 @@ spec fn adds_offsets(entry: Entry, before: Entry, starts: [Int], reach: u32) -> 
 
 proof fn size_grows(chunks: [Chunk], fewer: Int, more: Int) {
   require 0 <= fewer <= more <= chunks.size
-  claim size_of(chunks[..fewer]) <= size_of(chunks[..more])
+  claim data_size_of(chunks[..fewer]) <= data_size_of(chunks[..more])
 }
 
 // Where a track's chunk is among all the chunks.
@@ -63,7 +63,8 @@ pub proof fn is_indexed(plan: Plan, i: Int, track: Int, chunk: Int) {
     plan.chunks[i].track == track,
     chunk == counts_of(plan.chunks[..i], track).size
   claim track < plan.entries.size and chunk < plan.entries[track].chunks.sample_counts.size
-  claim plan.entries[track].chunks.start_of(chunk) == plan.data_start + size_of(plan.chunks[..i])
+  claim plan.entries[track].chunks.start_of(chunk)
+    == plan.data_start + data_size_of(plan.chunks[..i])
   claim plan.entries[track].chunks.first_sample(chunk) == samples_in(plan.chunks[..i], track)
   claim plan.entries[track].chunks.first_sample(chunk + 1)
     == samples_in(plan.chunks[..i + 1], track)
@@ -82,9 +83,9 @@ pub proof fn is_in_its_chunk(plan: Plan, place: Place, i: Int) {
   claim samples_in(plan.chunks[..i], place.track)
     <= place.sample
     < samples_in(plan.chunks[..i + 1], place.track)
-  claim size_of(plan.chunks[..i])
+  claim data_size_of(plan.chunks[..i])
     <= plan.entries[place.track].sample_start(place.chunk, place.sample) - plan.data_start
-    <= size_of(plan.chunks[..i + 1])
+    <= data_size_of(plan.chunks[..i + 1])
 
   entry = plan.entries[place.track]
   is_indexed(plan, i, place.track, place.chunk)

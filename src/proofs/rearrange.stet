@@ -11,7 +11,7 @@ spec fn are_skipped(job: Job, skipped: [Size]) -> Bool {
 spec fn is_copy(job: Job, skipped: [Size], file: [u8], output: [u8]) -> Bool {
   origins = origins_of(job.output.chunks, job.input.chunks, skipped)
   are_skipped(job, skipped)
-    and origins.size == size_of(job.output.chunks)
+    and origins.size == data_size_of(job.output.chunks)
     and output.size == job.output.data_start + origins.size
     and output[job.output.data_start..] == pieces.bytes_at(file, origins)
     and job.input.data_body.end <= file.size
@@ -105,7 +105,7 @@ spec fn is_shared(list: [Int], at: Int, other: [Int], other_at: Int, size: Int) 
 // The output's side: a sample's place gets the track's bytes that belong to that sample.
 proof fn sample_is_copied(job: Job, skipped: [Size], place: Place) {
   require origins_of(job.output.chunks, job.input.chunks, skipped).size
-    == size_of(job.output.chunks)
+    == data_size_of(job.output.chunks)
   require 0 <= place.track < job.output.entries.size
   require job.output.entries[place.track].chunks.holds(place.chunk, place.sample)
 
@@ -144,17 +144,17 @@ proof fn bytes_follow_samples(order: [Chunk], tracks: [Track], count: Int, track
 }
 
 proof fn nothing_is_added(order: [Chunk], sources: [List<Span>], skipped: [Size]) {
-  claim origins_of(order, sources, skipped).size <= size_of(order)
+  claim origins_of(order, sources, skipped).size <= data_size_of(order)
 
   if order.size > 0 { nothing_is_added(order[..order.size - 1], sources, skipped) }
 }
 
 proof fn chunk_is_copied(order: [Chunk], sources: [List<Span>], skipped: [Size], i: Int) {
-  require origins_of(order, sources, skipped).size == size_of(order), 0 <= i < order.size
+  require origins_of(order, sources, skipped).size == data_size_of(order), 0 <= i < order.size
   require order[i].track < sources.size, order[i].size > 0
   claim is_shared(
     origins_of(order, sources, skipped),
-    size_of(order[..i]),
+    data_size_of(order[..i]),
     offsets_of(order[i].track, sources, skipped),
     bytes_in(order[..i], order[i].track),
     order[i].size,
