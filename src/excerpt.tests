@@ -1,22 +1,10 @@
 import ./generated
+import ./index_tracks { Pairs, track_of }
 import ./plain
 import ./recording
-import ./runs { Count, max_size }
+import ./runs { max_size }
 
 const latest: Seconds = 4_294_967_295
-
-// A table's runs, each a count and a value.
-type Pairs = List<(Count, u32)>
-
-fn track_of(kind: Kind, ticks_per_second: index.TickRate, first_tick: u32, pairs: Pairs) -> Track {
-  var track = Track { kind, ticks_per_second, first_tick, durations: Runs.new(), sizes: Runs.new() }
-  for (count, duration) in pairs {
-    track.durations.push(duration, count)
-    track.sizes.push(1, count)
-  }
-
-  track
-}
 
 fn shift_of(excerpt: Excerpt, tracks: [Track]) -> Seconds {
   excerpt.shift(tracks.map(track => Entry { track, chunks: index.ChunkTable {} }))

@@ -8,12 +8,12 @@ import server/scenarios {
   run_command, set_disk_fault, start_command, write_file,
 }
 import ./generated
-import ./plain { Chunk, Track, box, file_of, index_box, track_of }
+import ./plain { Chunk, Track, box, file_of, index_box, track_of_words }
 
 const episode: [u8] = embed "../examples/episode.reel"
 
 fn tracks() -> List<Track> {
-  [track_of("s0 s1 s2 s3"), Track { ..track_of("PIC0 PIC2", duration: 2), kind: 1 }]
+  [track_of_words("s0 s1 s2 s3"), Track { ..track_of_words("PIC0 PIC2", duration: 2), kind: 1 }]
 }
 
 // One track after the other, and the index at the end.
@@ -462,7 +462,7 @@ test "an upload that takes the file's name and stays open is never replaced" wit
 
 // Makes a track of some kind, with a sample for each word.
 fn timed(kind: u8, ticks_per_second: Int, first_tick: Int, words: Str, durations: [Int]) -> Track {
-  var track = Track { ..track_of(words), kind, ticks_per_second, first_tick }
+  var track = Track { ..track_of_words(words), kind, ticks_per_second, first_tick }
   for i, duration in durations { track.samples[i].duration = duration }
   track
 }
@@ -662,7 +662,7 @@ test "a track's chunk goes on across slots, until another track has a sample" wi
 
 // Makes a recording whose last tracks are `spare_tracks` sound tracks without samples.
 fn padded(used: [Track], spare_tracks: Size, layout: Layout) -> List<u8> {
-  tracks = used + List.filled(spare_tracks, track_of(""))
+  tracks = used + List.filled(spare_tracks, track_of_words(""))
   chunks = layout.chunks + List.filled(spare_tracks, List<(Int, Int)>())
   recording(tracks, 0, Layout { ..layout, chunks })
 }
@@ -752,7 +752,7 @@ const high_rate = 0x7f7f_7f7f
 fn long_show() -> List<u8> {
   digits = List.filled_by(63, second => "{second % 10}")
   used = [
-    Track { ..track_of(digits.join(" "), duration: high_rate), ticks_per_second: high_rate },
+    Track { ..track_of_words(digits.join(" "), duration: high_rate), ticks_per_second: high_rate },
     timed(2, 1, 0, "Over Mark Now Next", [60, 0, 2, 1]),
     timed(1, 1, 61, "Late", [9]),
   ]
@@ -969,7 +969,7 @@ test "damage outside an excerpt is still refused" with scenarios {
 test "an excerpt's line comes last, and only gaps count as unused bytes" with scenarios {
   layout = Layout { data: "s0s1gap", chunks: [[(2, 20)]], is_index_first: false }
   with_tool(() => {
-    write_file("in", recording([track_of("s0 s1")], 0, layout))
+    write_file("in", recording([track_of_words("s0 s1")], 0, layout))
     expect run_command("--from 1 in out").stderr.lines()[2..]
       == ["unused bytes left out: 3", "excerpt: kept 1 of 2 samples"]
   })

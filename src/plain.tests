@@ -14,7 +14,7 @@ pub data Track {
 pub data Chunk { sample_count: Int, offset: Int, is_wide: Bool = false }
 
 // Makes a track with a sample for each word, all of the same duration.
-pub fn track_of(words: Str, duration: Int = 1) -> Track {
+pub fn track_of_words(words: Str, duration: Int = 1) -> Track {
   Track { samples: words.words().map(word => Sample { duration, bytes: copy word.bytes }) }
 }
 

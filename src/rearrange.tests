@@ -159,7 +159,7 @@ test "each byte that's off by one is refused, or makes another recording" {
 
 test "as many tracks as the format allows" {
   tracks = List.filled_by(255, number => {
-    plain.Track { ..plain.track_of("a{number} b{number}"), ticks_per_second: number + 1 }
+    plain.Track { ..plain.track_of_words("a{number} b{number}"), ticks_per_second: number + 1 }
   })
 
   expect rearranged(plain.rearranged(tracks, reach: 0)) == plain.rearranged(tracks)

@@ -1,5 +1,5 @@
 import ./generated
-import ./plain { Chunk, box, file_of, index_box, track_of }
+import ./plain { Chunk, box, file_of, index_box, track_of_words }
 
 fn open_bytes(file: [u8]) -> Recording {
   open(file.size, (at, edit into) => plain.read_at(file, at, edit into))
@@ -11,7 +11,7 @@ fn data_box() -> List<u8> { box("data", "0123456789") }
 // An index with chunks of 3 and 1 bytes in one track, and a chunk of 2 bytes in another.
 fn index_with(first: Int, second: Int, other: Int) -> List<u8> {
   index_box(
-    [track_of("a bb c"), track_of("dd")],
+    [track_of_words("a bb c"), track_of_words("dd")],
     [
       [Chunk { sample_count: 2, offset: first }, Chunk { sample_count: 1, offset: second }],
       [Chunk { sample_count: 1, offset: other, is_wide: true }],
