@@ -1,7 +1,7 @@
 import ./generated
 import ./index_tracks { Pairs, track_of }
+import ./in_memory
 import ./plain
-import ./recording
 import ./runs { max_size }
 
 const latest: Seconds = 4_294_967_295
@@ -106,15 +106,11 @@ test "a first time or a duration that an early shift makes too large is refused"
   expect max(cut.first_tick, cut.durations.runs[0].value) == max_size
 }
 
-fn tracks_in(file: [u8]) -> List<Track> {
-  recording.open(file.size, (at, edit into) => plain.read_at(file, at, edit into)).tracks()
-}
-
 test "the tracks are the plain version's" (seed: u32) {
   made = generated.from_seed(seed)
   for excerpt in generated.excerpts(seed) {
-    expected = tracks_in(plain.rearranged(plain.excerpt_of(made.tracks, excerpt)))
-    tracks = tracks_in(made.file)
+    expected = in_memory.open(plain.rearranged(plain.excerpt_of(made.tracks, excerpt))).tracks()
+    tracks = in_memory.open(made.file).tracks()
     shift = shift_of(excerpt, tracks)
     expect tracks.map(track => excerpt.cut(track, shift).track) == expected
   }

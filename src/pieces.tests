@@ -1,4 +1,4 @@
-import ./plain
+import ./in_memory
 
 data Copied { reads: List<Text>, writes: List<Text> }
 
@@ -18,7 +18,7 @@ fn copied(
     max_piece_size,
     edit transcript,
     (at, edit into) => {
-      plain.read_at(file, at, edit into)
+      in_memory.read_at(file, at, edit into)
       reads.push(into.utf8_lossy())
     },
     piece => writes.push(piece.utf8_lossy()),

@@ -260,6 +260,3 @@ fn next_number(edit fields: Fields, width: Size) -> Int? {
   fields.rest = fields.rest[width..]
   Int.of(number)
 }
-
-// Reads from a file that's in memory.
-pub fn read_at(file: [u8], at: Size, edit into: [u8]) { into.copy_from(file[at..at + into.size]) }

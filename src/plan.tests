@@ -1,10 +1,11 @@
 import sim
 import ./generated
+import ./in_memory
 import ./plain
 
 test "the header is the plain version's, wherever the narrow offsets end" (seed: u32) {
   made = generated.from_seed(seed)
-  input = recording.open(made.file.size, (at, edit into) => plain.read_at(made.file, at, edit into))
+  input = in_memory.open(made.file)
 
   // Try a reach that's somewhere among the chunks, or just outside them.
   narrow = Plan(input.tracks())

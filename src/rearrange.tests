@@ -1,5 +1,6 @@
 import ./damage { Damage }
 import ./generated
+import ./in_memory
 import ./plain
 
 type SmallPiece = Int where 1 <= it <= 40
@@ -10,19 +11,9 @@ data Limits {
 }
 
 fn run(file: [u8], limits: Limits, wanted: Excerpt? = none) -> (List<u8>, Report) {
-  job = prepare(
-    file.size,
-    (at, edit into) => plain.read_at(file, at, edit into),
-    limits.narrow_reach,
-    wanted,
-  )
+  job = prepare(file.size, in_memory.reader(file), limits.narrow_reach, wanted)
   var output = List<u8>()
-  _ = job.write_output(
-    (at, edit into) => plain.read_at(file, at, edit into),
-    bytes => output.extend(bytes),
-    limits.piece_size,
-  )
-
+  _ = job.write_output(in_memory.reader(file), bytes => output.extend(bytes), limits.piece_size)
   (output, job.report(file.size))
 }
 
@@ -50,8 +41,8 @@ test "a second run changes nothing" (seed: u32, from_end: u8, piece_size: SmallP
 }
 
 fn changes_nothing(file: [u8], piece_size: SmallPiece) -> Bool {
-  job = prepare(file.size, (at, edit into) => plain.read_at(file, at, edit into))
-  job.changes_nothing(file.size, (at, edit into) => plain.read_at(file, at, edit into), piece_size)
+  job = prepare(file.size, in_memory.reader(file))
+  job.changes_nothing(file.size, in_memory.reader(file), piece_size)
 }
 
 test "a file is only called finished if the output is the same" (seed: u32, piece: SmallPiece) {
@@ -94,7 +85,7 @@ test "the report counts the wide offsets and the unused bytes" (seed: u32, from_
 
 // Adds a read's size to `sizes` if it's in the data box.
 fn read_and_count(made: generated.Generated, edit sizes: List<Size>, at: Size, edit into: [u8]) {
-  plain.read_at(made.file, at, edit into)
+  in_memory.read_at(made.file, at, edit into)
   if made.data_start <= at < made.data_end { sizes.push(into.size) }
 }
 

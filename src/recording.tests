@@ -1,9 +1,6 @@
 import ./generated
+import ./in_memory
 import ./plain { Chunk, box, file_of, index_box, track_of_words }
-
-fn open_bytes(file: [u8]) -> Recording {
-  open(file.size, (at, edit into) => plain.read_at(file, at, edit into))
-}
 
 // Ten bytes of data, at offsets 20 to 30 if this box comes first.
 fn data_box() -> List<u8> { box("data", "0123456789") }
@@ -20,7 +17,7 @@ fn index_with(first: Int, second: Int, other: Int) -> List<u8> {
 }
 
 fn open_with(first: Int, second: Int, other: Int) -> Recording {
-  open_bytes(file_of([data_box(), index_with(first, second, other)]))
+  in_memory.open(file_of([data_box(), index_with(first, second, other)]))
 }
 
 fn damage_with(first: Int, second: Int, other: Int) -> Damage? {
@@ -36,7 +33,7 @@ test "chunks may be in any order, with gaps between them" {
 }
 
 test "the index may come first" {
-  opened = open_bytes(file_of([box("indx", [0]), data_box()]))
+  opened = in_memory.open(file_of([box("indx", [0]), data_box()]))
   expect opened.index_body == Span { start: 20, end: 21 }
   expect opened.data_body == Span { start: 33, end: 43 }
 }
@@ -74,16 +71,20 @@ test "three chunks are accepted just where they fit without sharing a byte" {
 
 test "a file needs its signature, and one box of each kind" {
   empty_index = box("indx", [0])
-  expect open_bytes("RIFF and so on") fails Damage.no_signature
-  expect open_bytes(file_of([data_box()])) fails Damage.no_index
-  expect open_bytes(file_of([empty_index])) fails Damage.no_data
-  expect open_bytes(file_of([data_box(), empty_index, data_box()])) fails Damage.repeated_box
-  expect open_bytes(file_of([data_box(), empty_index, box("note", [])])) fails Damage.unknown_box
+  expect in_memory.open("RIFF and so on") fails Damage.no_signature
+  expect in_memory.open(file_of([data_box()])) fails Damage.no_index
+  expect in_memory.open(file_of([empty_index])) fails Damage.no_data
+  expect in_memory.open(file_of([data_box(), empty_index, data_box()])) fails Damage.repeated_box
+  expect in_memory.open(file_of([
+    data_box(),
+    empty_index,
+    box("note", []),
+  ])) fails Damage.unknown_box
 }
 
 test "a box can't be larger than the file" {
   header = concat(["indx", u64.max_value().be_bytes()])
-  expect open_bytes(file_of([data_box(), header])) fails Damage.box_cut_short
+  expect in_memory.open(file_of([data_box(), header])) fails Damage.box_cut_short
 }
 
 test "a file that's cut short anywhere is refused" {
@@ -95,7 +96,7 @@ test "a file that's cut short anywhere is refused" {
       else => :box_cut_short
     }
 
-    _ = open_bytes(file[..size]) catch damage {
+    _ = in_memory.open(file[..size]) catch damage {
       expect damage == expected
       continue
     }
@@ -108,11 +109,7 @@ type Verdict = accepted(Index) | refused(Damage)
 
 fn verdict_on_index(body: [u8], first_read: Size) -> Verdict {
   span = Span { start: 0, end: body.size }
-  entries = read_index(
-    span,
-    first_read,
-    (at, edit into) => plain.read_at(body, at, edit into),
-  ) catch damage {
+  entries = read_index(span, first_read, in_memory.reader(body)) catch damage {
     return :refused(damage)
   }
 
@@ -120,7 +117,7 @@ fn verdict_on_index(body: [u8], first_read: Size) -> Verdict {
 }
 
 test "an index that's read in steps gets the same verdict" (seed: u32, place: u16, byte: u8) {
-  var body = index.encode(open_bytes(generated.from_seed(seed).file).entries)
+  var body = index.encode(in_memory.open(generated.from_seed(seed).file).entries)
   first_read = each(1, 7, 50)
   expect verdict_on_index(body, first_read) == :accepted(index.decode(body))
   expect verdict_on_index(body + List.filled(500, byte), first_read) == :refused(:index_too_long)
