@@ -48,7 +48,7 @@ fn any_track(edit rng: Rng) -> Track {
   }
 
   Track {
-    kind: u8(rng.below(3)),
+    kind: plain.Kind.all[rng.below(3)],
     ticks_per_second: 1 + rng.below(9),
     first_tick: rng.below(5),
     samples,

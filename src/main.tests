@@ -13,7 +13,10 @@ import ./plain { Chunk, Track, box, file_of, index_box, track_of_words }
 const episode: [u8] = embed "../examples/episode.reel"
 
 fn tracks() -> List<Track> {
-  [track_of_words("s0 s1 s2 s3"), Track { ..track_of_words("PIC0 PIC2", duration: 2), kind: 1 }]
+  [
+    track_of_words("s0 s1 s2 s3"),
+    Track { ..track_of_words("PIC0 PIC2", duration: 2), kind: :picture },
+  ]
 }
 
 // One track after the other, and the index at the end.
@@ -461,7 +464,13 @@ test "an upload that takes the file's name and stays open is never replaced" wit
 }
 
 // Makes a track of some kind, with a sample for each word.
-fn timed(kind: u8, ticks_per_second: Int, first_tick: Int, words: Str, durations: [Int]) -> Track {
+fn timed(
+  kind: plain.Kind,
+  ticks_per_second: Int,
+  first_tick: Int,
+  words: Str,
+  durations: [Int],
+) -> Track {
   var track = Track { ..track_of_words(words), kind, ticks_per_second, first_tick }
   for i, duration in durations { track.samples[i].duration = duration }
   track
@@ -477,7 +486,8 @@ fn recording(used: [Track], spare_tracks: Size, layout: Layout) -> List<u8> {
   })
 
   chunks.grow_by(spare_tracks, [])
-  index = index_box(used + List.filled(spare_tracks, Track { kind: 2, samples: [] }), chunks)
+  index =
+    index_box(used + List.filled(spare_tracks, Track { kind: :chapters, samples: [] }), chunks)
   data = box("data", layout.data)
   file_of(if layout.is_index_first { [index, data] } else { [data, index] })
 }
@@ -496,7 +506,10 @@ fn expect_printed(input: [u8], output: [u8], before: Int, after: Int) {
 }
 
 test "playback waits for sound that begins just after a chapter or a cover" with scenarios {
-  used = [timed(each(2, 1), 1, 0, "Intro", [60]), timed(0, 10, 1, "s1 s2 s3 s4 s5 s6", [])]
+  used = [
+    timed(each(plain.Kind.chapters, plain.Kind.picture), 1, 0, "Intro", [60]),
+    timed(:sound, 10, 1, "s1 s2 s3 s4 s5 s6", []),
+  ]
   data = "Intros1s2s3s4s5s6"
   input = recording(used, 5, Layout { data, chunks: [[(1, 20)], [(6, 25)]], is_index_first: false })
   output = recording(used, 5, Layout { data, chunks: [[(1, 292)], [(6, 297)]] })
@@ -505,14 +518,17 @@ test "playback waits for sound that begins just after a chapter or a cover" with
 }
 
 test "playback waits for late sound, and for the chapters before it" with scenarios {
-  used = [timed(2, 1, 0, "Titles Intro Outro", [1, 9, 1]), timed(0, 4, 12, "s12 s13 s14.", [])]
+  used = [
+    timed(:chapters, 1, 0, "Titles Intro Outro", [1, 9, 1]),
+    timed(:sound, 4, 12, "s12 s13 s14.", []),
+  ]
   input = Layout { data: "TitlesIntroOutros12s13s14.", chunks: [[(3, 295)], [(3, 311)]] }
   output = Layout { data: "TitlesIntros12s13s14.Outro", chunks: [[(2, 307), (1, 328)], [(3, 318)]] }
   expect_printed(recording(used, 4, input), recording(used, 4, output), before: 317, after: 324)
 }
 
 test "a recording with only chapters needs only its index" with scenarios {
-  used = [timed(2, 1, 0, "Intro Outro", [5, 5])]
+  used = [timed(:chapters, 1, 0, "Intro Outro", [5, 5])]
   input = Layout { data: "IntroOutro", chunks: [[(2, 20)]], is_index_first: false }
   output = Layout { data: "IntroOutro", chunks: [[(2, 90)]] }
   expect_printed(recording(used, 0, input), recording(used, 0, output), before: 100, after: 78)
@@ -520,7 +536,11 @@ test "a recording with only chapters needs only its index" with scenarios {
 
 // A second of sound and of picture, at four samples a second each.
 fn quarter_seconds(layout: Layout) -> List<u8> {
-  recording([timed(0, 4, 0, "s0 s1 s2 s3", []), timed(1, 4, 0, "P0 P1 P2 P3", [])], 5, layout)
+  recording(
+    [timed(:sound, 4, 0, "s0 s1 s2 s3", []), timed(:picture, 4, 0, "P0 P1 P2 P3", [])],
+    5,
+    layout,
+  )
 }
 
 fn in_half_seconds() -> List<u8> {
@@ -554,10 +574,10 @@ test "a file that was written sample by sample is regrouped, once" with scenario
 
 // Two seconds of sound and picture, with the index first and a chunk at each of these offsets.
 fn two_seconds(data: Str, sound: [Int], picture: [Int]) -> List<u8> {
-  used = [timed(0, 1, 0, "s1 s2", [1, 1]), timed(1, 1, 0, "p1 p2", [1, 1])]
+  used = [timed(:sound, 1, 0, "s1 s2", [1, 1]), timed(:picture, 1, 0, "p1 p2", [1, 1])]
   chunks = [sound.map(offset => (1, offset)), picture.map(offset => (1, offset))]
     + List.filled(5, List<(Int, Int)>())
-  recording(used + List.filled(5, timed(0, 8000, 0, "", [])), 0, Layout { data, chunks })
+  recording(used + List.filled(5, timed(:sound, 8000, 0, "", [])), 0, Layout { data, chunks })
 }
 
 fn in_order() -> List<u8> { two_seconds("s1p1s2p2", [300, 304], [302, 306]) }
@@ -629,7 +649,10 @@ test "a file that only has unused bytes at its end is rewritten, and still copie
 }
 
 test "half seconds are counted exactly from time 0, at odd rates too" with scenarios {
-  used = [timed(1, 100, 49, "P49 P50 P99 P100", [1, 49]), timed(0, 3, 0, "s0 s1 s2 s3", [])]
+  used = [
+    timed(:picture, 100, 49, "P49 P50 P99 P100", [1, 49]),
+    timed(:sound, 3, 0, "s0 s1 s2 s3", []),
+  ]
   input = Layout {
     data: "P49P50P99P100s0s1s2s3",
     chunks: [[(4, 20)], [(4, 33)]],
@@ -645,7 +668,7 @@ test "half seconds are counted exactly from time 0, at odd rates too" with scena
 }
 
 test "a track's chunk goes on across slots, until another track has a sample" with scenarios {
-  used = [timed(0, 2, 0, "s0 s1 s2 s3 s4", []), timed(2, 1, 0, "Intro Outro", [2, 1])]
+  used = [timed(:sound, 2, 0, "s0 s1 s2 s3 s4", []), timed(:chapters, 1, 0, "Intro Outro", [2, 1])]
   input = Layout {
     data: "s0s1s2s3s4IntroOutro",
     chunks: [[(5, 20)], [(2, 30)]],
@@ -690,9 +713,9 @@ const show_sound = "s0 s1 s2 s3 s4 s5 s6 s7 s8 s9 s10 s11"
 // Six seconds of sound, with a cover and three chapters.
 fn show(spare_tracks: Size) -> List<u8> {
   used = [
-    timed(0, 2, 0, show_sound, []),
-    timed(1, 1, 0, "Cover", [6]),
-    timed(2, 10, 0, "Intro Talk Outro", [15, 20, 25]),
+    timed(:sound, 2, 0, show_sound, []),
+    timed(:picture, 1, 0, "Cover", [6]),
+    timed(:chapters, 10, 0, "Intro Talk Outro", [15, 20, 25]),
   ]
 
   padded(used, spare_tracks, Layout {
@@ -704,9 +727,9 @@ fn show(spare_tracks: Size) -> List<u8> {
 
 test "an excerpt has its cover and its chapter's title" with scenarios {
   used = [
-    timed(0, 2, 0, "s4 s5 s6 s7", []),
-    timed(1, 1, 0, "Cover", [2]),
-    timed(2, 10, 0, "Talk Outro", [15, 5]),
+    timed(:sound, 2, 0, "s4 s5 s6 s7", []),
+    timed(:picture, 1, 0, "Cover", [2]),
+    timed(:chapters, 10, 0, "Talk Outro", [15, 5]),
   ]
   output = Layout {
     data: "s4CoverTalks5s6s7Outro",
@@ -717,7 +740,11 @@ test "an excerpt has its cover and its chapter's title" with scenarios {
 }
 
 test "an edition with only sound keeps the other tracks, empty" with scenarios {
-  used = [timed(0, 2, 0, show_sound, []), timed(1, 1, 0, "", []), timed(2, 10, 0, "", [])]
+  used = [
+    timed(:sound, 2, 0, show_sound, []),
+    timed(:picture, 1, 0, "", []),
+    timed(:chapters, 10, 0, "", []),
+  ]
   output = Layout { data: "s0s1s2s3s4s5s6s7s8s9s10s11", chunks: [[(12, 301)], [], []] }
   options = "--without picture --without chapters"
   expect_excerpt(options, show(5), padded(used, 5, output), 303, "12 of 16")
@@ -726,8 +753,8 @@ test "an edition with only sound keeps the other tracks, empty" with scenarios {
 // Sound and picture that each have a sample across the end of the first second.
 fn straddling() -> List<u8> {
   used = [
-    timed(0, 7, 0, "s0 s1 s2 s3 s4", [3, 3, 3, 3, 3]),
-    timed(1, 5, 0, "P0 P1 P2 P3 P4", [2, 2, 2, 2, 2]),
+    timed(:sound, 7, 0, "s0 s1 s2 s3 s4", [3, 3, 3, 3, 3]),
+    timed(:picture, 5, 0, "P0 P1 P2 P3 P4", [2, 2, 2, 2, 2]),
   ]
 
   data = "s0s1s2s3s4P0P1P2P3P4"
@@ -735,13 +762,13 @@ fn straddling() -> List<u8> {
 }
 
 test "at the end of an excerpt, a picture is shortened and sound stays whole" with scenarios {
-  used = [timed(0, 7, 0, "s0 s1 s2", [3, 3, 3]), timed(1, 5, 0, "P0 P1 P2", [2, 2, 1])]
+  used = [timed(:sound, 7, 0, "s0 s1 s2", [3, 3, 3]), timed(:picture, 5, 0, "P0 P1 P2", [2, 2, 1])]
   output = Layout { data: "s0s1P0P1s2P2", chunks: [[(2, 324), (1, 332)], [(2, 328), (1, 334)]] }
   expect_excerpt("--to 1", straddling(), padded(used, 5, output), 332, "6 of 10")
 }
 
 test "at the start of an excerpt, a picture is carried in and sound isn't" with scenarios {
-  used = [timed(0, 7, 2, "s3 s4", [3, 3]), timed(1, 5, 0, "P2 P3 P4", [1, 2, 2])]
+  used = [timed(:sound, 7, 2, "s3 s4", [3, 3]), timed(:picture, 5, 0, "P2 P3 P4", [1, 2, 2])]
   output = Layout { data: "s3P2P3s4P4", chunks: [[(1, 316), (1, 322)], [(2, 318), (1, 324)]] }
   expect_excerpt("--from 1", straddling(), padded(used, 5, output), 322, "5 of 10")
 }
@@ -753,8 +780,8 @@ fn long_show() -> List<u8> {
   digits = List.filled_by(63, second => "{second % 10}")
   used = [
     Track { ..track_of_words(digits.join(" "), duration: high_rate), ticks_per_second: high_rate },
-    timed(2, 1, 0, "Over Mark Now Next", [60, 0, 2, 1]),
-    timed(1, 1, 61, "Late", [9]),
+    timed(:chapters, 1, 0, "Over Mark Now Next", [60, 0, 2, 1]),
+    timed(:picture, 1, 61, "Late", [9]),
   ]
 
   data = digits.join("") + "OverMarkNowNextLate"
@@ -764,9 +791,9 @@ fn long_show() -> List<u8> {
 
 test "an excerpt's edges are exact, at a high rate too" with scenarios {
   used = [
-    timed(0, high_rate, 0, "0 1", [high_rate, high_rate]),
-    timed(2, 1, 0, "Mark Now", [0, 2]),
-    timed(1, 1, 1, "Late", [1]),
+    timed(:sound, high_rate, 0, "0 1", [high_rate, high_rate]),
+    timed(:chapters, 1, 0, "Mark Now", [0, 2]),
+    timed(:picture, 1, 1, "Late", [1]),
   ]
 
   output = Layout { data: "0MarkNow1Late", chunks: [[(1, 311), (1, 319)], [(2, 312)], [(1, 320)]] }
@@ -783,16 +810,16 @@ test "the help and the message for a wrong time show a fraction" with scenarios 
 // Makes a recording whose last tracks are `spare_tracks` chapter tracks, without samples, that have
 // a tick at every TIME.
 fn finely_padded(used: [Track], spare_tracks: Size, layout: Layout) -> List<u8> {
-  tracks = used + List.filled(spare_tracks, timed(2, 8000, 0, "", []))
+  tracks = used + List.filled(spare_tracks, timed(:chapters, 8000, 0, "", []))
   chunks = layout.chunks + List.filled(spare_tracks, List<(Int, Int)>())
   recording(tracks, 0, Layout { ..layout, chunks })
 }
 
 test "an excerpt may begin and end at a fraction of a second" with scenarios {
   whole = [
-    timed(0, 8, 0, "s0 s1 s2 s3 s4 s5 s6 s7 s8 s9", [3; 10]),
-    timed(1, 4, 0, "P0 P1 P2 P3", [4; 4]),
-    timed(2, 100, 0, "Hello News Talk Bye", [100; 4]),
+    timed(:sound, 8, 0, "s0 s1 s2 s3 s4 s5 s6 s7 s8 s9", [3; 10]),
+    timed(:picture, 4, 0, "P0 P1 P2 P3", [4; 4]),
+    timed(:chapters, 100, 0, "Hello News Talk Bye", [100; 4]),
   ]
 
   input = finely_padded(whole, 20, Layout {
@@ -802,9 +829,9 @@ test "an excerpt may begin and end at a fraction of a second" with scenarios {
   })
 
   used = [
-    timed(0, 8, 0, "s4 s5 s6 s7 s8", [3; 5]),
-    timed(1, 4, 0, "P1 P2 P3", [2, 4, 1]),
-    timed(2, 100, 0, "News Talk Bye", [50, 100, 25]),
+    timed(:sound, 8, 0, "s4 s5 s6 s7 s8", [3; 5]),
+    timed(:picture, 4, 0, "P1 P2 P3", [2, 4, 1]),
+    timed(:chapters, 100, 0, "News Talk Bye", [50, 100, 25]),
   ]
 
   output = finely_padded(used, 20, Layout {
@@ -823,15 +850,15 @@ test "an excerpt may begin and end at a fraction of a second" with scenarios {
 // Sound that has a sample at 1.25 s, and picture that has one across that time.
 fn across_a_quarter() -> List<u8> {
   used = [
-    timed(0, 4, 0, "s0 s1 s2 s3 s4 s5 s6 s7 s8", []),
-    timed(1, 8, 0, "P0 P1 P2 P3 P4", [4; 5]),
+    timed(:sound, 4, 0, "s0 s1 s2 s3 s4 s5 s6 s7 s8", []),
+    timed(:picture, 8, 0, "P0 P1 P2 P3 P4", [4; 5]),
   ]
   data = "s0s1s2s3s4s5s6s7s8P0P1P2P3P4"
   finely_padded(used, 5, Layout { data, chunks: [[(9, 20)], [(5, 38)]], is_index_first: false })
 }
 
 test "sound that starts at a fractional --to isn't kept" with scenarios {
-  used = [timed(0, 4, 0, "s0 s1 s2 s3 s4", []), timed(1, 8, 0, "P0 P1 P2", [4, 4, 2])]
+  used = [timed(:sound, 4, 0, "s0 s1 s2 s3 s4", []), timed(:picture, 8, 0, "P0 P1 P2", [4, 4, 2])]
   output = Layout {
     data: "s0s1P0s2s3P1s4P2",
     chunks: [[(2, 324), (2, 330), (1, 336)], [(1, 328), (1, 334), (1, 338)]],
@@ -841,7 +868,7 @@ test "sound that starts at a fractional --to isn't kept" with scenarios {
 }
 
 test "sound that starts at a fractional --from is kept" with scenarios {
-  used = [timed(0, 4, 0, "s5 s6 s7 s8", []), timed(1, 8, 0, "P2 P3 P4", [2, 4, 4])]
+  used = [timed(:sound, 4, 0, "s5 s6 s7 s8", []), timed(:picture, 8, 0, "P2 P3 P4", [2, 4, 4])]
   output = Layout { data: "s5s6P2P3s7s8P4", chunks: [[(2, 316), (2, 324)], [(2, 320), (1, 328)]] }
   expect_excerpt("--from 1.250", across_a_quarter(), finely_padded(used, 5, output), 324, "7 of 14")
 }
@@ -849,8 +876,8 @@ test "sound that starts at a fractional --from is kept" with scenarios {
 test "a fraction may follow minutes or hours" with scenarios {
   durations = List.filled(4, 120) + List.filled(7, 2)
   whole = [
-    timed(0, 8, 0, "s0 s1 s2 s3 s4 s5 s6 s7 s8 s9 s10", durations),
-    timed(1, 8, 0, "Cover", [4096]),
+    timed(:sound, 8, 0, "s0 s1 s2 s3 s4 s5 s6 s7 s8 s9 s10", durations),
+    timed(:picture, 8, 0, "Cover", [4096]),
   ]
 
   input = finely_padded(whole, 5, Layout {
@@ -859,16 +886,19 @@ test "a fraction may follow minutes or hours" with scenarios {
     is_index_first: false,
   })
 
-  used = [timed(0, 8, 1, "s5 s6 s7", [2; 3]), timed(1, 8, 0, "Cover", [7])]
+  used = [timed(:sound, 8, 1, "s5 s6 s7", [2; 3]), timed(:picture, 8, 0, "Cover", [7])]
   layout = Layout { data: "s5s6Covers7", chunks: [[(2, 304), (1, 313)], [(1, 308)]] }
   output = finely_padded(used, 5, layout)
   expect_excerpt("--from 1:00.125 --to 0:01:01.0", input, output, 313, "4 of 12")
 }
 
 test "a zero at the start of a fraction counts" with scenarios {
-  whole = [timed(0, 100, 0, "s0 s1 s2 s3 s4", [5, 5, 20, 20, 20]), timed(2, 20, 0, "Hello", [20])]
+  whole = [
+    timed(:sound, 100, 0, "s0 s1 s2 s3 s4", [5, 5, 20, 20, 20]),
+    timed(:chapters, 20, 0, "Hello", [20]),
+  ]
   input = Layout { data: "s0s1s2s3s4Hello", chunks: [[(5, 20)], [(1, 30)]], is_index_first: false }
-  used = [timed(0, 100, 0, "s1 s2 s3", [5, 20, 20]), timed(2, 20, 0, "Hello", [9])]
+  used = [timed(:sound, 100, 0, "s1 s2 s3", [5, 20, 20]), timed(:chapters, 20, 0, "Hello", [9])]
   output = finely_padded(used, 5, Layout { data: "s1s2s3Hello", chunks: [[(3, 300)], [(1, 306)]] })
   expect_excerpt("--from 0.05 --to 0.5", finely_padded(whole, 5, input), output, 311, "4 of 6")
 }
@@ -885,22 +915,25 @@ test "tracks stay in step when --from is between ticks" with scenarios {
   with_tool(() => {
     // The sound has no tick at 2.3 s, so s7 and Outro, which both started at 3.5 s, go back by 2 s.
     expect tracks_of_excerpt("--from 2.3 --to 4.2") == [
-      timed(0, 2, 1, "s5 s6 s7 s8", []),
-      timed(1, 1, 0, "Cover", [3]),
-      timed(2, 10, 0, "Talk Outro", [15, 7]),
+      timed(:sound, 2, 1, "s5 s6 s7 s8", []),
+      timed(:picture, 1, 0, "Cover", [3]),
+      timed(:chapters, 10, 0, "Talk Outro", [15, 7]),
     ]
   })
 }
 
 test "a thousandth of a second is long enough for an excerpt" with scenarios {
   with_tool(() => {
-    expect tracks_of_excerpt("--from 2.5 --to 2.501")
-      == [timed(0, 2, 0, "s5", []), timed(1, 1, 0, "Cover", []), timed(2, 10, 0, "Talk", [])]
+    expect tracks_of_excerpt("--from 2.5 --to 2.501") == [
+      timed(:sound, 2, 0, "s5", []),
+      timed(:picture, 1, 0, "Cover", []),
+      timed(:chapters, 10, 0, "Talk", []),
+    ]
   })
 }
 
 test "an excerpt whose times don't fit is refused, and nothing is written" with scenarios {
-  used = [timed(0, 1, 2, "s2", []), timed(1, 2, 3, "Cover", [0xffff_ffff])]
+  used = [timed(:sound, 1, 2, "s2", []), timed(:picture, 2, 3, "Cover", [0xffff_ffff])]
   layout = Layout { data: "s2Cover", chunks: [[(1, 20)], [(1, 22)]], is_index_first: false }
   with_tool(() => {
     write_file("in", recording(used, 0, layout))
@@ -958,7 +991,7 @@ test "a wrong option is named, and nothing is written" with scenarios {
 
 test "damage outside an excerpt is still refused" with scenarios {
   options = each("--to 1", "--without picture", "--from 99")
-  used = [timed(0, 1, 0, "s0", []), timed(1, 1, 5, "P5", [])]
+  used = [timed(:sound, 1, 0, "s0", []), timed(:picture, 1, 5, "P5", [])]
   with_tool(() => {
     layout = Layout { data: "s0P5", chunks: [[(1, 20)], [(1, 23)]], is_index_first: false }
     write_file("in", recording(used, 0, layout))

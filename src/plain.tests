@@ -2,10 +2,16 @@
 // and FORMAT.md, and calls none of the program's code.
 import ./excerpt { Excerpt }
 
+pub table Kind | code: u8 {
+  sound        | 0
+  picture      | 1
+  chapters     | 2
+}
+
 pub data Sample { duration: Int, bytes: List<u8> }
 
 pub data Track {
-  kind: u8 = 0,
+  kind: Kind = :sound,
   ticks_per_second: Int = 1,
   first_tick: Int = 0,
   samples: List<Sample>,
@@ -32,7 +38,7 @@ pub fn index_box(
 ) -> List<u8> {
   var body: List<u8> = [u8(tracks.size)]
   for number, track in tracks {
-    body.push(track.kind)
+    body.push(track.kind.code)
     body.put_be32(u32(track.ticks_per_second))
     body.put_be32(u32(track.first_tick))
     body.extend(runs_of(track.samples.map(sample => sample.duration), longest_run))
@@ -117,12 +123,12 @@ pub fn excerpt_of(tracks: [Track], excerpt: Excerpt) -> List<Track> {
 // times are in thousandths of a tick.
 fn shifted_track(track: Track, excerpt: Excerpt, shift: Int) -> Track? {
   var kept = Track { ..track, first_tick: 0, samples: [] }
-  if excerpt.without.any(kind => Int(kind) == track.kind) { return kept }
+  if excerpt.without.any(kind => kind.name == track.kind.name) { return kept }
 
   from = excerpt.from.units * track.ticks_per_second
   to = excerpt.to.map(seconds => seconds.units * track.ticks_per_second)
   back = shift * track.ticks_per_second
-  is_sound = track.kind == 0
+  is_sound = track.kind is :sound
   for number, sample in track.samples {
     start = 1000 * (track.first_tick + track.samples[..number].sum(earlier => earlier.duration))
     var end = start + 1000 * sample.duration
@@ -142,7 +148,8 @@ fn shifted_track(track: Track, excerpt: Excerpt, shift: Int) -> Track? {
 // Lists the samples up to the end of the first slot that has sound or picture, if any does.
 pub fn due_at_start(tracks: [Track]) -> List<Timed> {
   samples = in_slot_order(tracks)
-  opening = samples.first_where(timed => tracks[timed.track].kind != 2)?.slot else return []
+  opening =
+    samples.first_where(timed => tracks[timed.track].kind is not :chapters)?.slot else return []
   samples.filter(timed => timed.slot <= opening)
 }
 
@@ -205,13 +212,14 @@ fn box_at(file: [u8], at: Int) -> FoundBox? {
 
 // `is_free` says which bytes of the file are in the data box, and aren't yet part of a sample.
 fn next_track(edit fields: Fields, file: [u8], edit is_free: List<Bool>) -> (Track, List<Chunk>)? {
-  kind = try next_number(edit fields, 1)
+  code = try next_number(edit fields, 1)
+  kind = try Kind.all.first_where(known => known.code == code)
   ticks_per_second = try next_number(edit fields, 4)
   first_tick = try next_number(edit fields, 4)
   durations = try next_table(edit fields, file.size)
   sizes = try next_table(edit fields, file.size)
   sample_counts = try next_table(edit fields, file.size)
-  if kind > 2 or ticks_per_second == 0 or sizes.has(0) or sample_counts.has(0) { return none }
+  if ticks_per_second == 0 or sizes.has(0) or sample_counts.has(0) { return none }
   if durations.size != sizes.size or sample_counts.sum() != sizes.size { return none }
 
   var chunks = List<Chunk>()
@@ -239,7 +247,7 @@ fn next_track(edit fields: Fields, file: [u8], edit is_free: List<Bool>) -> (Tra
     }
   }
 
-  (Track { kind: u8(kind), ticks_per_second, first_tick, samples }, chunks)
+  (Track { kind, ticks_per_second, first_tick, samples }, chunks)
 }
 
 // No sample is empty, so a table can't have more values than the file has bytes.

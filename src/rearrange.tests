@@ -172,7 +172,8 @@ test "an excerpt is the plain version's, and a second run changes nothing" (
     narrow_reach = u32(max(plain.rearranged(tracks).size - from_end % 40, 0))
     limits = Limits { narrow_reach, piece_size }
     result = excerpt_of(made.file, wanted, limits)
-    expect (result is none) == tracks.all(track => track.kind == 2 or track.samples.is_empty())
+    expect (result is none)
+      == tracks.all(track => track.kind is :chapters or track.samples.is_empty())
 
     (output, _) = result else continue
     expect output == plain.rearranged(tracks, narrow_reach)
@@ -237,6 +238,6 @@ test "excerpts that meet have each sound sample once" (seed: u32) {
   }
 
   for number, track in made.tracks {
-    if track.kind == 0 { expect joined[number] == track.samples }
+    if track.kind is :sound { expect joined[number] == track.samples }
   }
 }
