@@ -7,6 +7,7 @@ import server/scenarios {
   CommandResult, check_all_or_nothing, check_concurrent, main_host, read_file_bytes, remove_file,
   run_command, set_disk_fault, start_command, write_file,
 }
+import ./by_hand { Layout, padding, recording, timed }
 import ./generated
 import ./plain { Chunk, Track, box, file_of, index_box, track_of_words }
 
@@ -463,35 +464,6 @@ test "an upload that takes the file's name and stays open is never replaced" wit
   })
 }
 
-// Makes a track of some kind, with a sample for each word.
-fn timed(
-  kind: plain.Kind,
-  ticks_per_second: Int,
-  first_tick: Int,
-  words: Str,
-  durations: [Int],
-) -> Track {
-  var track = Track { ..track_of_words(words), kind, ticks_per_second, first_tick }
-  for i, duration in durations { track.samples[i].duration = duration }
-  track
-}
-
-// A recording's data box, and the number of samples and the offset of each chunk of each track.
-data Layout { data: Str, chunks: List<List<(Int, Int)>>, is_index_first: Bool = true }
-
-// `spare_tracks` is how many chapter tracks without samples follow the others.
-fn recording(used: [Track], spare_tracks: Size, layout: Layout) -> List<u8> {
-  var chunks = layout.chunks.map(own => {
-    own.map(((sample_count, offset)) => Chunk { sample_count, offset })
-  })
-
-  chunks.grow_by(spare_tracks, [])
-  index =
-    index_box(used + List.filled(spare_tracks, Track { kind: :chapters, samples: [] }), chunks)
-  data = box("data", layout.data)
-  file_of(if layout.is_index_first { [index, data] } else { [data, index] })
-}
-
 // Expects exactly this output, and a report with these numbers of bytes needed.
 fn expect_printed(input: [u8], output: [u8], before: Int, after: Int) {
   with_tool(() => {
@@ -508,11 +480,12 @@ fn expect_printed(input: [u8], output: [u8], before: Int, after: Int) {
 test "playback waits for sound that begins just after a chapter or a cover" with scenarios {
   used = [
     timed(each(plain.Kind.chapters, plain.Kind.picture), 1, 0, "Intro", [60]),
-    timed(:sound, 10, 1, "s1 s2 s3 s4 s5 s6", []),
-  ]
+    timed(:sound, 10, 1, "s1 s2 s3 s4 s5 s6"),
+  ] + padding(5, :chapters)
   data = "Intros1s2s3s4s5s6"
-  input = recording(used, 5, Layout { data, chunks: [[(1, 20)], [(6, 25)]], is_index_first: false })
-  output = recording(used, 5, Layout { data, chunks: [[(1, 292)], [(6, 297)]] })
+  input = recording(used, Layout { data, chunks: [[(1, 20)], [(6, 25)]], is_index_first: false })
+
+  output = recording(used, Layout { data, chunks: [[(1, 292)], [(6, 297)]] })
   expect_printed(input, output, before: 309, after: 305)
   expect_printed(output, output, before: 305, after: 305)
 }
@@ -520,27 +493,25 @@ test "playback waits for sound that begins just after a chapter or a cover" with
 test "playback waits for late sound, and for the chapters before it" with scenarios {
   used = [
     timed(:chapters, 1, 0, "Titles Intro Outro", [1, 9, 1]),
-    timed(:sound, 4, 12, "s12 s13 s14.", []),
-  ]
+    timed(:sound, 4, 12, "s12 s13 s14."),
+  ] + padding(4, :chapters)
   input = Layout { data: "TitlesIntroOutros12s13s14.", chunks: [[(3, 295)], [(3, 311)]] }
   output = Layout { data: "TitlesIntros12s13s14.Outro", chunks: [[(2, 307), (1, 328)], [(3, 318)]] }
-  expect_printed(recording(used, 4, input), recording(used, 4, output), before: 317, after: 324)
+  expect_printed(recording(used, input), recording(used, output), before: 317, after: 324)
 }
 
 test "a recording with only chapters needs only its index" with scenarios {
   used = [timed(:chapters, 1, 0, "Intro Outro", [5, 5])]
   input = Layout { data: "IntroOutro", chunks: [[(2, 20)]], is_index_first: false }
   output = Layout { data: "IntroOutro", chunks: [[(2, 90)]] }
-  expect_printed(recording(used, 0, input), recording(used, 0, output), before: 100, after: 78)
+  expect_printed(recording(used, input), recording(used, output), before: 100, after: 78)
 }
 
 // A second of sound and of picture, at four samples a second each.
 fn quarter_seconds(layout: Layout) -> List<u8> {
-  recording(
-    [timed(:sound, 4, 0, "s0 s1 s2 s3", []), timed(:picture, 4, 0, "P0 P1 P2 P3", [])],
-    5,
-    layout,
-  )
+  used = [timed(:sound, 4, 0, "s0 s1 s2 s3"), timed(:picture, 4, 0, "P0 P1 P2 P3")]
+    + padding(5, :chapters)
+  recording(used, layout)
 }
 
 fn in_half_seconds() -> List<u8> {
@@ -575,9 +546,12 @@ test "a file that was written sample by sample is regrouped, once" with scenario
 // Two seconds of sound and picture, with the index first and a chunk at each of these offsets.
 fn two_seconds(data: Str, sound: [Int], picture: [Int]) -> List<u8> {
   used = [timed(:sound, 1, 0, "s1 s2", [1, 1]), timed(:picture, 1, 0, "p1 p2", [1, 1])]
-  chunks = [sound.map(offset => (1, offset)), picture.map(offset => (1, offset))]
-    + List.filled(5, List<(Int, Int)>())
-  recording(used + List.filled(5, timed(:sound, 8000, 0, "", [])), 0, Layout { data, chunks })
+    + padding(5, :sound, 8000)
+  chunks: List<List<(Int, Int)>> = [
+    sound.map(offset => (1, offset)),
+    picture.map(offset => (1, offset)),
+  ]
+  recording(used, Layout { data, chunks })
 }
 
 fn in_order() -> List<u8> { two_seconds("s1p1s2p2", [300, 304], [302, 306]) }
@@ -649,10 +623,8 @@ test "a file that only has unused bytes at its end is rewritten, and still copie
 }
 
 test "half seconds are counted exactly from time 0, at odd rates too" with scenarios {
-  used = [
-    timed(:picture, 100, 49, "P49 P50 P99 P100", [1, 49]),
-    timed(:sound, 3, 0, "s0 s1 s2 s3", []),
-  ]
+  used = [timed(:picture, 100, 49, "P49 P50 P99 P100", [1, 49]), timed(:sound, 3, 0, "s0 s1 s2 s3")]
+    + padding(5, :chapters)
   input = Layout {
     data: "P49P50P99P100s0s1s2s3",
     chunks: [[(4, 20)], [(4, 33)]],
@@ -664,11 +636,12 @@ test "half seconds are counted exactly from time 0, at odd rates too" with scena
     chunks: [[(1, 356), (2, 363), (1, 371)], [(2, 359), (1, 369), (1, 375)]],
   }
 
-  expect_printed(recording(used, 5, input), recording(used, 5, output), before: 337, after: 363)
+  expect_printed(recording(used, input), recording(used, output), before: 337, after: 363)
 }
 
 test "a track's chunk goes on across slots, until another track has a sample" with scenarios {
-  used = [timed(:sound, 2, 0, "s0 s1 s2 s3 s4", []), timed(:chapters, 1, 0, "Intro Outro", [2, 1])]
+  used = [timed(:sound, 2, 0, "s0 s1 s2 s3 s4"), timed(:chapters, 1, 0, "Intro Outro", [2, 1])]
+    + padding(5, :chapters)
   input = Layout {
     data: "s0s1s2s3s4IntroOutro",
     chunks: [[(5, 20)], [(2, 30)]],
@@ -680,14 +653,7 @@ test "a track's chunk goes on across slots, until another track has a sample" wi
     chunks: [[(1, 316), (4, 323)], [(1, 318), (1, 331)]],
   }
 
-  expect_printed(recording(used, 5, input), recording(used, 5, output), before: 320, after: 323)
-}
-
-// Makes a recording whose last tracks are `spare_tracks` sound tracks without samples.
-fn padded(used: [Track], spare_tracks: Size, layout: Layout) -> List<u8> {
-  tracks = used + List.filled(spare_tracks, track_of_words(""))
-  chunks = layout.chunks + List.filled(spare_tracks, List<(Int, Int)>())
-  recording(tracks, 0, Layout { ..layout, chunks })
+  expect_printed(recording(used, input), recording(used, output), before: 320, after: 323)
 }
 
 // Expects exactly this output, and a report with this number of bytes needed and of samples kept.
@@ -711,14 +677,14 @@ fn expect_excerpt(options: Str, input: [u8], output: [u8], after: Int, kept: Str
 const show_sound = "s0 s1 s2 s3 s4 s5 s6 s7 s8 s9 s10 s11"
 
 // Six seconds of sound, with a cover and three chapters.
-fn show(spare_tracks: Size) -> List<u8> {
+fn show(padding_count: Size) -> List<u8> {
   used = [
-    timed(:sound, 2, 0, show_sound, []),
+    timed(:sound, 2, 0, show_sound),
     timed(:picture, 1, 0, "Cover", [6]),
     timed(:chapters, 10, 0, "Intro Talk Outro", [15, 20, 25]),
-  ]
+  ] + padding(padding_count, :sound)
 
-  padded(used, spare_tracks, Layout {
+  recording(used, Layout {
     data: "s0s1s2s3s4s5s6s7s8s9s10s11CoverIntroTalkOutro",
     chunks: [[(12, 20)], [(1, 46)], [(3, 51)]],
     is_index_first: false,
@@ -727,27 +693,24 @@ fn show(spare_tracks: Size) -> List<u8> {
 
 test "an excerpt has its cover and its chapter's title" with scenarios {
   used = [
-    timed(:sound, 2, 0, "s4 s5 s6 s7", []),
+    timed(:sound, 2, 0, "s4 s5 s6 s7"),
     timed(:picture, 1, 0, "Cover", [2]),
     timed(:chapters, 10, 0, "Talk Outro", [15, 5]),
-  ]
+  ] + padding(2, :sound)
   output = Layout {
     data: "s4CoverTalks5s6s7Outro",
     chunks: [[(1, 294), (3, 305)], [(1, 296)], [(1, 301), (1, 311)]],
   }
 
-  expect_excerpt("--from 2 --to 4", show(2), padded(used, 2, output), 305, "7 of 16")
+  expect_excerpt("--from 2 --to 4", show(2), recording(used, output), 305, "7 of 16")
 }
 
 test "an edition with only sound keeps the other tracks, empty" with scenarios {
-  used = [
-    timed(:sound, 2, 0, show_sound, []),
-    timed(:picture, 1, 0, "", []),
-    timed(:chapters, 10, 0, "", []),
-  ]
+  used = [timed(:sound, 2, 0, show_sound), timed(:picture, 1, 0, ""), timed(:chapters, 10, 0, "")]
+    + padding(5, :sound)
   output = Layout { data: "s0s1s2s3s4s5s6s7s8s9s10s11", chunks: [[(12, 301)], [], []] }
   options = "--without picture --without chapters"
-  expect_excerpt(options, show(5), padded(used, 5, output), 303, "12 of 16")
+  expect_excerpt(options, show(5), recording(used, output), 303, "12 of 16")
 }
 
 // Sound and picture that each have a sample across the end of the first second.
@@ -755,22 +718,24 @@ fn straddling() -> List<u8> {
   used = [
     timed(:sound, 7, 0, "s0 s1 s2 s3 s4", [3, 3, 3, 3, 3]),
     timed(:picture, 5, 0, "P0 P1 P2 P3 P4", [2, 2, 2, 2, 2]),
-  ]
+  ] + padding(5, :sound)
 
   data = "s0s1s2s3s4P0P1P2P3P4"
-  padded(used, 5, Layout { data, chunks: [[(5, 20)], [(5, 30)]], is_index_first: false })
+  recording(used, Layout { data, chunks: [[(5, 20)], [(5, 30)]], is_index_first: false })
 }
 
 test "at the end of an excerpt, a picture is shortened and sound stays whole" with scenarios {
   used = [timed(:sound, 7, 0, "s0 s1 s2", [3, 3, 3]), timed(:picture, 5, 0, "P0 P1 P2", [2, 2, 1])]
+    + padding(5, :sound)
   output = Layout { data: "s0s1P0P1s2P2", chunks: [[(2, 324), (1, 332)], [(2, 328), (1, 334)]] }
-  expect_excerpt("--to 1", straddling(), padded(used, 5, output), 332, "6 of 10")
+  expect_excerpt("--to 1", straddling(), recording(used, output), 332, "6 of 10")
 }
 
 test "at the start of an excerpt, a picture is carried in and sound isn't" with scenarios {
   used = [timed(:sound, 7, 2, "s3 s4", [3, 3]), timed(:picture, 5, 0, "P2 P3 P4", [1, 2, 2])]
+    + padding(5, :sound)
   output = Layout { data: "s3P2P3s4P4", chunks: [[(1, 316), (1, 322)], [(2, 318), (1, 324)]] }
-  expect_excerpt("--from 1", straddling(), padded(used, 5, output), 322, "5 of 10")
+  expect_excerpt("--from 1", straddling(), recording(used, output), 322, "5 of 10")
 }
 
 const high_rate = 0x7f7f_7f7f
@@ -782,11 +747,11 @@ fn long_show() -> List<u8> {
     Track { ..track_of_words(digits.join(" "), duration: high_rate), ticks_per_second: high_rate },
     timed(:chapters, 1, 0, "Over Mark Now Next", [60, 0, 2, 1]),
     timed(:picture, 1, 61, "Late", [9]),
-  ]
+  ] + padding(3, :sound)
 
   data = digits.join("") + "OverMarkNowNextLate"
   chunks: List<List<(Int, Int)>> = [[(63, 20)], [(4, 83)], [(1, 98)]]
-  padded(used, 3, Layout { data, chunks, is_index_first: false })
+  recording(used, Layout { data, chunks, is_index_first: false })
 }
 
 test "an excerpt's edges are exact, at a high rate too" with scenarios {
@@ -794,10 +759,10 @@ test "an excerpt's edges are exact, at a high rate too" with scenarios {
     timed(:sound, high_rate, 0, "0 1", [high_rate, high_rate]),
     timed(:chapters, 1, 0, "Mark Now", [0, 2]),
     timed(:picture, 1, 1, "Late", [1]),
-  ]
+  ] + padding(3, :sound)
 
   output = Layout { data: "0MarkNow1Late", chunks: [[(1, 311), (1, 319)], [(2, 312)], [(1, 320)]] }
-  expect_excerpt("--from 1:00 --to 0:01:02", long_show(), padded(used, 3, output), 319, "5 of 68")
+  expect_excerpt("--from 1:00 --to 0:01:02", long_show(), recording(used, output), 319, "5 of 68")
 }
 
 test "the help and the message for a wrong time show a fraction" with scenarios {
@@ -807,22 +772,14 @@ test "the help and the message for a wrong time show a fraction" with scenarios 
   })
 }
 
-// Makes a recording whose last tracks are `spare_tracks` chapter tracks, without samples, that have
-// a tick at every TIME.
-fn finely_padded(used: [Track], spare_tracks: Size, layout: Layout) -> List<u8> {
-  tracks = used + List.filled(spare_tracks, timed(:chapters, 8000, 0, "", []))
-  chunks = layout.chunks + List.filled(spare_tracks, List<(Int, Int)>())
-  recording(tracks, 0, Layout { ..layout, chunks })
-}
-
 test "an excerpt may begin and end at a fraction of a second" with scenarios {
   whole = [
     timed(:sound, 8, 0, "s0 s1 s2 s3 s4 s5 s6 s7 s8 s9", [3; 10]),
     timed(:picture, 4, 0, "P0 P1 P2 P3", [4; 4]),
     timed(:chapters, 100, 0, "Hello News Talk Bye", [100; 4]),
-  ]
+  ] + padding(20, :chapters, 8000)
 
-  input = finely_padded(whole, 20, Layout {
+  input = recording(whole, Layout {
     data: "s0s1s2s3s4s5s6s7s8s9P0P1P2P3HelloNewsTalkBye",
     chunks: [[(10, 20)], [(4, 40)], [(4, 48)]],
     is_index_first: false,
@@ -832,9 +789,9 @@ test "an excerpt may begin and end at a fraction of a second" with scenarios {
     timed(:sound, 8, 0, "s4 s5 s6 s7 s8", [3; 5]),
     timed(:picture, 4, 0, "P1 P2 P3", [2, 4, 1]),
     timed(:chapters, 100, 0, "News Talk Bye", [50, 100, 25]),
-  ]
+  ] + padding(20, :chapters, 8000)
 
-  output = finely_padded(used, 20, Layout {
+  output = recording(used, Layout {
     data: "s4s5P1Newss6P2Talks7s8P3Bye",
     chunks: [
       [(2, 864), (1, 874), (2, 882)],
@@ -850,27 +807,29 @@ test "an excerpt may begin and end at a fraction of a second" with scenarios {
 // Sound that has a sample at 1.25 s, and picture that has one across that time.
 fn across_a_quarter() -> List<u8> {
   used = [
-    timed(:sound, 4, 0, "s0 s1 s2 s3 s4 s5 s6 s7 s8", []),
+    timed(:sound, 4, 0, "s0 s1 s2 s3 s4 s5 s6 s7 s8"),
     timed(:picture, 8, 0, "P0 P1 P2 P3 P4", [4; 5]),
-  ]
+  ] + padding(5, :chapters, 8000)
   data = "s0s1s2s3s4s5s6s7s8P0P1P2P3P4"
-  finely_padded(used, 5, Layout { data, chunks: [[(9, 20)], [(5, 38)]], is_index_first: false })
+  recording(used, Layout { data, chunks: [[(9, 20)], [(5, 38)]], is_index_first: false })
 }
 
 test "sound that starts at a fractional --to isn't kept" with scenarios {
-  used = [timed(:sound, 4, 0, "s0 s1 s2 s3 s4", []), timed(:picture, 8, 0, "P0 P1 P2", [4, 4, 2])]
+  used = [timed(:sound, 4, 0, "s0 s1 s2 s3 s4"), timed(:picture, 8, 0, "P0 P1 P2", [4, 4, 2])]
+    + padding(5, :chapters, 8000)
   output = Layout {
     data: "s0s1P0s2s3P1s4P2",
     chunks: [[(2, 324), (2, 330), (1, 336)], [(1, 328), (1, 334), (1, 338)]],
   }
 
-  expect_excerpt("--to 1.25", across_a_quarter(), finely_padded(used, 5, output), 330, "8 of 14")
+  expect_excerpt("--to 1.25", across_a_quarter(), recording(used, output), 330, "8 of 14")
 }
 
 test "sound that starts at a fractional --from is kept" with scenarios {
-  used = [timed(:sound, 4, 0, "s5 s6 s7 s8", []), timed(:picture, 8, 0, "P2 P3 P4", [2, 4, 4])]
+  used = [timed(:sound, 4, 0, "s5 s6 s7 s8"), timed(:picture, 8, 0, "P2 P3 P4", [2, 4, 4])]
+    + padding(5, :chapters, 8000)
   output = Layout { data: "s5s6P2P3s7s8P4", chunks: [[(2, 316), (2, 324)], [(2, 320), (1, 328)]] }
-  expect_excerpt("--from 1.250", across_a_quarter(), finely_padded(used, 5, output), 324, "7 of 14")
+  expect_excerpt("--from 1.250", across_a_quarter(), recording(used, output), 324, "7 of 14")
 }
 
 test "a fraction may follow minutes or hours" with scenarios {
@@ -878,17 +837,18 @@ test "a fraction may follow minutes or hours" with scenarios {
   whole = [
     timed(:sound, 8, 0, "s0 s1 s2 s3 s4 s5 s6 s7 s8 s9 s10", durations),
     timed(:picture, 8, 0, "Cover", [4096]),
-  ]
+  ] + padding(5, :chapters, 8000)
 
-  input = finely_padded(whole, 5, Layout {
+  input = recording(whole, Layout {
     data: "s0s1s2s3s4s5s6s7s8s9s10Cover",
     chunks: [[(11, 20)], [(1, 43)]],
     is_index_first: false,
   })
 
   used = [timed(:sound, 8, 1, "s5 s6 s7", [2; 3]), timed(:picture, 8, 0, "Cover", [7])]
+    + padding(5, :chapters, 8000)
   layout = Layout { data: "s5s6Covers7", chunks: [[(2, 304), (1, 313)], [(1, 308)]] }
-  output = finely_padded(used, 5, layout)
+  output = recording(used, layout)
   expect_excerpt("--from 1:00.125 --to 0:01:01.0", input, output, 313, "4 of 12")
 }
 
@@ -896,11 +856,13 @@ test "a zero at the start of a fraction counts" with scenarios {
   whole = [
     timed(:sound, 100, 0, "s0 s1 s2 s3 s4", [5, 5, 20, 20, 20]),
     timed(:chapters, 20, 0, "Hello", [20]),
-  ]
+  ] + padding(5, :chapters, 8000)
   input = Layout { data: "s0s1s2s3s4Hello", chunks: [[(5, 20)], [(1, 30)]], is_index_first: false }
   used = [timed(:sound, 100, 0, "s1 s2 s3", [5, 20, 20]), timed(:chapters, 20, 0, "Hello", [9])]
-  output = finely_padded(used, 5, Layout { data: "s1s2s3Hello", chunks: [[(3, 300)], [(1, 306)]] })
-  expect_excerpt("--from 0.05 --to 0.5", finely_padded(whole, 5, input), output, 311, "4 of 6")
+    + padding(5, :chapters, 8000)
+  output = recording(used, Layout { data: "s1s2s3Hello", chunks: [[(3, 300)], [(1, 306)]] })
+
+  expect_excerpt("--from 0.05 --to 0.5", recording(whole, input), output, 311, "4 of 6")
 }
 
 // Returns the tracks that a player finds in an excerpt of `show`.
@@ -915,7 +877,7 @@ test "tracks stay in step when --from is between ticks" with scenarios {
   with_tool(() => {
     // The sound has no tick at 2.3 s, so s7 and Outro, which both started at 3.5 s, go back by 2 s.
     expect tracks_of_excerpt("--from 2.3 --to 4.2") == [
-      timed(:sound, 2, 1, "s5 s6 s7 s8", []),
+      timed(:sound, 2, 1, "s5 s6 s7 s8"),
       timed(:picture, 1, 0, "Cover", [3]),
       timed(:chapters, 10, 0, "Talk Outro", [15, 7]),
     ]
@@ -925,18 +887,18 @@ test "tracks stay in step when --from is between ticks" with scenarios {
 test "a thousandth of a second is long enough for an excerpt" with scenarios {
   with_tool(() => {
     expect tracks_of_excerpt("--from 2.5 --to 2.501") == [
-      timed(:sound, 2, 0, "s5", []),
-      timed(:picture, 1, 0, "Cover", []),
-      timed(:chapters, 10, 0, "Talk", []),
+      timed(:sound, 2, 0, "s5"),
+      timed(:picture, 1, 0, "Cover"),
+      timed(:chapters, 10, 0, "Talk"),
     ]
   })
 }
 
 test "an excerpt whose times don't fit is refused, and nothing is written" with scenarios {
-  used = [timed(:sound, 1, 2, "s2", []), timed(:picture, 2, 3, "Cover", [0xffff_ffff])]
+  used = [timed(:sound, 1, 2, "s2"), timed(:picture, 2, 3, "Cover", [0xffff_ffff])]
   layout = Layout { data: "s2Cover", chunks: [[(1, 20)], [(1, 22)]], is_index_first: false }
   with_tool(() => {
-    write_file("in", recording(used, 0, layout))
+    write_file("in", recording(used, layout))
     refusal = failure(2, "in: the excerpt's times don't fit, so use a whole --from")
     expect run_command("--from 1.75 in -") == refusal
     expect run_command("--from 1.75 in old") == refusal and read_file_bytes("old") == "old".bytes
@@ -991,10 +953,10 @@ test "a wrong option is named, and nothing is written" with scenarios {
 
 test "damage outside an excerpt is still refused" with scenarios {
   options = each("--to 1", "--without picture", "--from 99")
-  used = [timed(:sound, 1, 0, "s0", []), timed(:picture, 1, 5, "P5", [])]
+  used = [timed(:sound, 1, 0, "s0"), timed(:picture, 1, 5, "P5")]
   with_tool(() => {
     layout = Layout { data: "s0P5", chunks: [[(1, 20)], [(1, 23)]], is_index_first: false }
-    write_file("in", recording(used, 0, layout))
+    write_file("in", recording(used, layout))
     expect run_command("{options} in -") == failure(1, "in: a chunk is outside the data box")
   })
 }
@@ -1002,7 +964,7 @@ test "damage outside an excerpt is still refused" with scenarios {
 test "an excerpt's line comes last, and only gaps count as unused bytes" with scenarios {
   layout = Layout { data: "s0s1gap", chunks: [[(2, 20)]], is_index_first: false }
   with_tool(() => {
-    write_file("in", recording([track_of_words("s0 s1")], 0, layout))
+    write_file("in", recording([track_of_words("s0 s1")], layout))
     expect run_command("--from 1 in out").stderr.lines()[2..]
       == ["unused bytes left out: 3", "excerpt: kept 1 of 2 samples"]
   })
