@@ -464,16 +464,30 @@ test "an upload that takes the file's name and stays open is never replaced" wit
   })
 }
 
-// Expects exactly this output, and a report with these numbers of bytes needed.
-fn expect_printed(input: [u8], output: [u8], before: Int, after: Int) {
+// Expects exactly this output, whether it's printed or saved, and that a second run keeps it. The
+// report has these numbers of bytes needed, and of samples kept if it's an excerpt. Without
+// `before`, all of the input is needed.
+fn expect_output(
+  options: Str,
+  input: [u8],
+  output: [u8],
+  before: Int? = none,
+  after: Int,
+  kept: Str? = none,
+) {
+  var report: List<Text> = [
+    "before: playback starts after {before else input.size} of {input.size} bytes",
+    "after:  playback starts after {after} of {output.size} bytes",
+  ]
+
+  if kept is some(counts) { report.push("excerpt: kept {counts} samples") }
   with_tool(() => {
     write_file("upload.reel", input)
-    process = start_command("upload.reel -")
+    process = start_command("{options} upload.reel -")
     expect process.wait_for_exit(1m) == 0 and process.stdout_bytes() == output
-    expect run_command("upload.reel out").stderr.lines() == [
-      "before: playback starts after {before} of {input.size} bytes",
-      "after:  playback starts after {after} of {output.size} bytes",
-    ]
+    expect run_command("{options} upload.reel out").stderr == report.join("\n") + "\n"
+    expect read_file_bytes("out") == output and read_file_bytes("upload.reel") == input
+    expect run_command("out out").exit_code == 0 and read_file_bytes("out") == output
   })
 }
 
@@ -486,8 +500,8 @@ test "playback waits for sound that begins just after a chapter or a cover" with
   input = recording(used, Layout { data, chunks: [[(1, 20)], [(6, 25)]], is_index_first: false })
 
   output = recording(used, Layout { data, chunks: [[(1, 292)], [(6, 297)]] })
-  expect_printed(input, output, before: 309, after: 305)
-  expect_printed(output, output, before: 305, after: 305)
+  expect_output("", input, output, before: 309, after: 305)
+  expect_output("", output, output, before: 305, after: 305)
 }
 
 test "playback waits for late sound, and for the chapters before it" with scenarios {
@@ -497,14 +511,14 @@ test "playback waits for late sound, and for the chapters before it" with scenar
   ] + padding(4, :chapters)
   input = Layout { data: "TitlesIntroOutros12s13s14.", chunks: [[(3, 295)], [(3, 311)]] }
   output = Layout { data: "TitlesIntros12s13s14.Outro", chunks: [[(2, 307), (1, 328)], [(3, 318)]] }
-  expect_printed(recording(used, input), recording(used, output), before: 317, after: 324)
+  expect_output("", recording(used, input), recording(used, output), before: 317, after: 324)
 }
 
 test "a recording with only chapters needs only its index" with scenarios {
   used = [timed(:chapters, 1, 0, "Intro Outro", [5, 5])]
   input = Layout { data: "IntroOutro", chunks: [[(2, 20)]], is_index_first: false }
   output = Layout { data: "IntroOutro", chunks: [[(2, 90)]] }
-  expect_printed(recording(used, input), recording(used, output), before: 100, after: 78)
+  expect_output("", recording(used, input), recording(used, output), before: 100, after: 78)
 }
 
 // A second of sound and of picture, at four samples a second each.
@@ -521,7 +535,7 @@ fn in_half_seconds() -> List<u8> {
 
 test "tracks take turns by half seconds" with scenarios {
   input = Layout { data: "s0s1s2s3P0P1P2P3", chunks: [[(4, 20)], [(4, 28)]], is_index_first: false }
-  expect_printed(quarter_seconds(input), in_half_seconds(), before: 308, after: 308)
+  expect_output("", quarter_seconds(input), in_half_seconds(), before: 308, after: 308)
 }
 
 test "a file that was written sample by sample is regrouped, once" with scenarios {
@@ -540,7 +554,7 @@ test "a file that was written sample by sample is regrouped, once" with scenario
     expect read_file_bytes("old.reel") == in_half_seconds()
   })
 
-  expect_printed(in_half_seconds(), in_half_seconds(), before: 308, after: 308)
+  expect_output("", in_half_seconds(), in_half_seconds(), before: 308, after: 308)
 }
 
 // Two seconds of sound and picture, with the index first and a chunk at each of these offsets.
@@ -636,7 +650,7 @@ test "half seconds are counted exactly from time 0, at odd rates too" with scena
     chunks: [[(1, 356), (2, 363), (1, 371)], [(2, 359), (1, 369), (1, 375)]],
   }
 
-  expect_printed(recording(used, input), recording(used, output), before: 337, after: 363)
+  expect_output("", recording(used, input), recording(used, output), before: 337, after: 363)
 }
 
 test "a track's chunk goes on across slots, until another track has a sample" with scenarios {
@@ -653,25 +667,7 @@ test "a track's chunk goes on across slots, until another track has a sample" wi
     chunks: [[(1, 316), (4, 323)], [(1, 318), (1, 331)]],
   }
 
-  expect_printed(recording(used, input), recording(used, output), before: 320, after: 323)
-}
-
-// Expects exactly this output, and a report with this number of bytes needed and of samples kept.
-// The input has its index at the end.
-fn expect_excerpt(options: Str, input: [u8], output: [u8], after: Int, kept: Str) {
-  with_tool(() => {
-    write_file("upload.reel", input)
-    process = start_command("{options} upload.reel -")
-    expect process.wait_for_exit(1m) == 0 and process.stdout_bytes() == output
-    expect run_command("{options} upload.reel out").stderr.lines() == [
-      "before: playback starts after {input.size} of {input.size} bytes",
-      "after:  playback starts after {after} of {output.size} bytes",
-      "excerpt: kept {kept} samples",
-    ]
-
-    expect read_file_bytes("out") == output and read_file_bytes("upload.reel") == input
-    expect run_command("out out").exit_code == 0 and read_file_bytes("out") == output
-  })
+  expect_output("", recording(used, input), recording(used, output), before: 320, after: 323)
 }
 
 const show_sound = "s0 s1 s2 s3 s4 s5 s6 s7 s8 s9 s10 s11"
@@ -702,7 +698,7 @@ test "an excerpt has its cover and its chapter's title" with scenarios {
     chunks: [[(1, 294), (3, 305)], [(1, 296)], [(1, 301), (1, 311)]],
   }
 
-  expect_excerpt("--from 2 --to 4", show(2), recording(used, output), 305, "7 of 16")
+  expect_output("--from 2 --to 4", show(2), recording(used, output), after: 305, kept: "7 of 16")
 }
 
 test "an edition with only sound keeps the other tracks, empty" with scenarios {
@@ -710,7 +706,7 @@ test "an edition with only sound keeps the other tracks, empty" with scenarios {
     + padding(5, :sound)
   output = Layout { data: "s0s1s2s3s4s5s6s7s8s9s10s11", chunks: [[(12, 301)], [], []] }
   options = "--without picture --without chapters"
-  expect_excerpt(options, show(5), recording(used, output), 303, "12 of 16")
+  expect_output(options, show(5), recording(used, output), after: 303, kept: "12 of 16")
 }
 
 // Sound and picture that each have a sample across the end of the first second.
@@ -728,14 +724,14 @@ test "at the end of an excerpt, a picture is shortened and sound stays whole" wi
   used = [timed(:sound, 7, 0, "s0 s1 s2", [3, 3, 3]), timed(:picture, 5, 0, "P0 P1 P2", [2, 2, 1])]
     + padding(5, :sound)
   output = Layout { data: "s0s1P0P1s2P2", chunks: [[(2, 324), (1, 332)], [(2, 328), (1, 334)]] }
-  expect_excerpt("--to 1", straddling(), recording(used, output), 332, "6 of 10")
+  expect_output("--to 1", straddling(), recording(used, output), after: 332, kept: "6 of 10")
 }
 
 test "at the start of an excerpt, a picture is carried in and sound isn't" with scenarios {
   used = [timed(:sound, 7, 2, "s3 s4", [3, 3]), timed(:picture, 5, 0, "P2 P3 P4", [1, 2, 2])]
     + padding(5, :sound)
   output = Layout { data: "s3P2P3s4P4", chunks: [[(1, 316), (1, 322)], [(2, 318), (1, 324)]] }
-  expect_excerpt("--from 1", straddling(), recording(used, output), 322, "5 of 10")
+  expect_output("--from 1", straddling(), recording(used, output), after: 322, kept: "5 of 10")
 }
 
 const high_rate = 0x7f7f_7f7f
@@ -762,7 +758,13 @@ test "an excerpt's edges are exact, at a high rate too" with scenarios {
   ] + padding(3, :sound)
 
   output = Layout { data: "0MarkNow1Late", chunks: [[(1, 311), (1, 319)], [(2, 312)], [(1, 320)]] }
-  expect_excerpt("--from 1:00 --to 0:01:02", long_show(), recording(used, output), 319, "5 of 68")
+  expect_output(
+    "--from 1:00 --to 0:01:02",
+    long_show(),
+    recording(used, output),
+    after: 319,
+    kept: "5 of 68",
+  )
 }
 
 test "the help and the message for a wrong time show a fraction" with scenarios {
@@ -801,7 +803,7 @@ test "an excerpt may begin and end at a fraction of a second" with scenarios {
   })
 
   options = each("--from 1.5 --to 3.25", "--from 0:01.500 --to 0:00:03.250")
-  expect_excerpt(options, input, output, 874, "11 of 18")
+  expect_output(options, input, output, after: 874, kept: "11 of 18")
 }
 
 // Sound that has a sample at 1.25 s, and picture that has one across that time.
@@ -822,14 +824,26 @@ test "sound that starts at a fractional --to isn't kept" with scenarios {
     chunks: [[(2, 324), (2, 330), (1, 336)], [(1, 328), (1, 334), (1, 338)]],
   }
 
-  expect_excerpt("--to 1.25", across_a_quarter(), recording(used, output), 330, "8 of 14")
+  expect_output(
+    "--to 1.25",
+    across_a_quarter(),
+    recording(used, output),
+    after: 330,
+    kept: "8 of 14",
+  )
 }
 
 test "sound that starts at a fractional --from is kept" with scenarios {
   used = [timed(:sound, 4, 0, "s5 s6 s7 s8"), timed(:picture, 8, 0, "P2 P3 P4", [2, 4, 4])]
     + padding(5, :chapters, 8000)
   output = Layout { data: "s5s6P2P3s7s8P4", chunks: [[(2, 316), (2, 324)], [(2, 320), (1, 328)]] }
-  expect_excerpt("--from 1.250", across_a_quarter(), recording(used, output), 324, "7 of 14")
+  expect_output(
+    "--from 1.250",
+    across_a_quarter(),
+    recording(used, output),
+    after: 324,
+    kept: "7 of 14",
+  )
 }
 
 test "a fraction may follow minutes or hours" with scenarios {
@@ -849,7 +863,7 @@ test "a fraction may follow minutes or hours" with scenarios {
     + padding(5, :chapters, 8000)
   layout = Layout { data: "s5s6Covers7", chunks: [[(2, 304), (1, 313)], [(1, 308)]] }
   output = recording(used, layout)
-  expect_excerpt("--from 1:00.125 --to 0:01:01.0", input, output, 313, "4 of 12")
+  expect_output("--from 1:00.125 --to 0:01:01.0", input, output, after: 313, kept: "4 of 12")
 }
 
 test "a zero at the start of a fraction counts" with scenarios {
@@ -862,7 +876,7 @@ test "a zero at the start of a fraction counts" with scenarios {
     + padding(5, :chapters, 8000)
   output = recording(used, Layout { data: "s1s2s3Hello", chunks: [[(3, 300)], [(1, 306)]] })
 
-  expect_excerpt("--from 0.05 --to 0.5", recording(whole, input), output, 311, "4 of 6")
+  expect_output("--from 0.05 --to 0.5", recording(whole, input), output, after: 311, kept: "4 of 6")
 }
 
 // Returns the tracks that a player finds in an excerpt of `show`.
