@@ -240,11 +240,47 @@ test "an edit isn't hidden by giving the input another name" with scenarios {
   })
 }
 
+// The most file operations that a run makes.
+const max_operations = 60
+
+// Whether a save has flushed all of its output, or has already renamed it.
+fn is_about_to_rename(output: Str) -> Bool {
+  plain.rearranged(tracks()) == (temporary_file() else read_file_bytes(output))
+}
+
+// Calls `disturb` just before one of a run's file operations, and has the test try each of those.
+// Returns both results, or none if the run succeeded because that came too late. No system call
+// replaces a file only if it's unchanged, so a change just before the rename has to be let off.
+fn run_disturbed<T>(
+  arguments: Str,
+  output: Str,
+  disturb: concurrent fn() -> T,
+) -> (CommandResult, T)? {
+  operation = each(1..=max_operations)
+  (result, paused) = sim.pause_at_file_operation(
+    operation,
+    1m,
+    () => run_command(arguments),
+    _ => (is_about_to_rename(output), disturb()),
+  )
+
+  (is_late, outcome) = try take paused
+  expect operation < max_operations and temporary_file() is none
+  if is_late and result.exit_code == 0 { none } else { (result, outcome) }
+}
+
+// So that a change to a file gets a later time than the last one did.
+fn let_time_pass() { _ = tasks.sleep(1s) }
+
+fn succeeds_or_sees_change(result: CommandResult) -> Bool {
+  result.exit_code == 0 or (result.exit_code == 2 and result.stderr.contains("has changed"))
+}
+
 type Meddling = replace | rewrite | append | remove
 
-// Changes the file named in, as another program might.
-fn meddle(how: Meddling) {
-  _ = tasks.sleep(1s)  // So that the file gets a later time.
+// Changes the file named in, as another program might, and returns what's there now.
+fn meddle(how: Meddling) -> List<u8>? {
+  let_time_pass()
   match how {
     :replace => {
       remove_file("in")
@@ -254,39 +290,19 @@ fn meddle(how: Meddling) {
     :append => write_file("in", upload() + "more".bytes)
     :remove => remove_file("in")
   }
-}
 
-// The most file operations that a run in place makes.
-const max_operations = 60
-
-// Whether a save has flushed all of this output. No system call replaces a file only if it's
-// unchanged, so the steps from there on have to be let off.
-fn is_about_to_rename(output: Str) -> Bool {
-  plain.rearranged(tracks()) == (temporary_file() else read_file_bytes(output))
+  read_file_bytes("in")
 }
 
 test "a run in place doesn't undo what another program does meanwhile" with scenarios {
   arguments = each("in in", "in link", "link ./in")
   how = each(Meddling.all)
-  operation = each(1..=max_operations)
   with_tool(() => {
     main_host().run_function(() => file_details.make_symlink("in", "link"))
-    (result, meddled) = sim.pause_at_file_operation(
-      operation,
-      1m,
-      () => run_command(arguments),
-      _ => {
-        is_late = is_about_to_rename("in")
-        meddle(how)
-        (is_late, read_file_bytes("in"))
-      },
-    )
-
-    (is_late, theirs) = meddled else return
-    expect operation < max_operations
+    (result, theirs) = run_disturbed(arguments, "in", () => meddle(how)) else return
     if result.exit_code != 0 {
-      expect read_file_bytes("in") == theirs and temporary_file() is none
-    } else if not is_late {
+      expect read_file_bytes("in") == theirs
+    } else {
       // The change came before the run had looked, so it's their recording that was rearranged.
       expect theirs is some(file)
         and plain.parse(file) is some(parsed)
@@ -295,36 +311,16 @@ test "a run in place doesn't undo what another program does meanwhile" with scen
   })
 }
 
-// Does something just before one of a run's file operations. Returns the run's result, or none if
-// that came too late to be seen.
-fn run_disturbed(output: Str, operation: Int, disturb: concurrent fn()) -> CommandResult? {
-  (result, was_late) = sim.pause_at_file_operation(
-    operation,
-    1m,
-    () => run_command("in {output}"),
-    _ => {
-      _ = tasks.sleep(1s)
-      is_late = is_about_to_rename(output)
-      disturb()
-      is_late
-    },
-  )
-
-  is_late = try was_late
-  expect operation < max_operations and temporary_file() is none
-  if result.exit_code != 0 {
-    expect result.exit_code == 2 and result.stderr.contains("has changed")
-  }
-
-  if is_late and result.exit_code == 0 { none } else { result }
-}
-
 test "an edit that keeps the date is in the output, or nothing is saved" with scenarios {
   output = each("in", "old", "out")
-  operation = each(1..=max_operations)
   edited = upload().replace("s0s", "NEW")
   with_tool(() => {
-    result = run_disturbed(output, operation, () => edit_keeping_date("in", 20)) else return
+    (result, _) = run_disturbed("in {output}", output, () => {
+      let_time_pass()
+      edit_keeping_date("in", 20)
+    }) else return
+
+    expect succeeds_or_sees_change(result)
     if result.exit_code == 0 {
       expect plain.parse(edited) is some(parsed)
         and read_file_bytes(output) == plain.rearranged(parsed.tracks)
@@ -344,6 +340,7 @@ table Restriction | mode: Int | user: Int | group: Int {
 }
 
 fn restrict(path: Path, how: Restriction) {
+  let_time_pass()
   main_host().run_function(() => match how {
     :new_mode => file_details.chmod(path, how.mode)
     :new_owner | :new_group => file_details.chown(path, how.user, how.group)
@@ -357,11 +354,11 @@ fn restrict(path: Path, how: Restriction) {
 test "a run doesn't undo a change to its output's permissions" with scenarios {
   output: Path = each("in", "old", "link", "out")
   how = if "{output}" == "out" { Restriction.private_file } else { each(Restriction.all) }
-  operation = each(1..=max_operations)
   with_tool(() => {
     main_host().run_function(() => file_details.make_symlink("old", "link"))
     file: Path = if "{output}" == "link" { "old" } else { output }
-    _ = run_disturbed("{output}", operation, () => restrict(file, how)) else return
+    (result, _) = run_disturbed("in {output}", "{output}", () => restrict(file, how)) else return
+    expect succeeds_or_sees_change(result)
     expect metadata(file) is some(now)
       and (now.mode, now.user, now.group) == (how.mode, how.user, how.group)
   })
@@ -369,13 +366,15 @@ test "a run doesn't undo a change to its output's permissions" with scenarios {
 
 test "reading the files doesn't fail a run" with scenarios {
   output = each("in", "old")
-  operation = each(1..=max_operations)
   with_tool(() => {
-    result = run_disturbed(output, operation, () => main_host().run_function(() => {
-      expect not io.read("in").is_empty() and not io.read("old").is_empty()
-    }))
+    disturbed = run_disturbed("in {output}", output, () => {
+      let_time_pass()
+      main_host().run_function(() => {
+        expect not io.read("in").is_empty() and not io.read("old").is_empty()
+      })
+    })
 
-    expect result is none or result?.exit_code == 0
+    if disturbed is some((result, _)) { expect result.exit_code == 0 }
     expect read_file_bytes(output) == plain.rearranged(tracks())
   })
 }
@@ -412,7 +411,6 @@ test "a run in place goes ahead where the system can't tell who is writing" with
 test "what's written through an open file is kept, whenever it was opened" with scenarios {
   (input, output): (Text, Text) =
     each(("in", "in"), ("in", "link"), ("link", "./in"), ("in", "far"), ("in", "hard"))
-  operation = each(1..=max_operations)
   with_tool(() => {
     main_host().run_function(() => {
       file_details.make_symlink("in", "link")
@@ -421,46 +419,26 @@ test "what's written through an open file is kept, whenever it was opened" with 
     })
 
     name: Path = if output == "hard" { "hard" } else { "in" }
-    (result, opened) = sim.pause_at_file_operation(
-      operation,
-      1m,
-      () => run_command("{input} {output}"),
-      _ => (is_about_to_rename("{name}"), open_to_write(name)),
-    )
-
-    (is_late, uploader) = opened else return
-    expect operation < max_operations
-    if is_late and result.exit_code == 0 { return }
-
+    (result, uploader) =
+      run_disturbed("{input} {output}", "{name}", () => open_to_write(name)) else return
     expect result == failure(2, "{input}: another program has it open for writing")
     main_host().run_function(() => {
       uploader.write_at(20, "NEW")
       expect io.read(name) == upload().replace("s0s", "NEW")
     })
-
-    expect temporary_file() is none
   })
 }
 
 test "an upload that takes the file's name and stays open is never replaced" with scenarios {
   arguments = each("in in", "--from 1 in in")
-  operation = each(1..=max_operations)
   with_tool(() => {
-    (result, arrived) = sim.pause_at_file_operation(
-      operation,
-      1m,
-      () => run_command(arguments),
-      _ => {
-        is_late = is_about_to_rename("in")
-        write_file("new", episode)
-        main_host().run_function(() => io.rename("new", "in"))
-        (is_late, open_to_write("in"))
-      },
-    )
+    (result, _) = run_disturbed(arguments, "in", () => {
+      write_file("new", episode)
+      main_host().run_function(() => io.rename("new", "in"))
+      open_to_write("in")
+    }) else return
 
-    (is_late, _) = arrived else return
-    expect operation < max_operations
-    expect is_late or (result.exit_code == 2 and read_file_bytes("in") == episode)
+    expect result.exit_code == 2 and read_file_bytes("in") == episode
   })
 }
 
@@ -573,7 +551,7 @@ fn in_order() -> List<u8> { two_seconds("s1p1s2p2", [300, 304], [302, 306]) }
 // Runs a command, and returns its report and whether it left the file named in untouched.
 fn run_and_watch(arguments: Str) -> (Text, Bool) {
   before = metadata("in") else panic("there's no input")
-  _ = tasks.sleep(1s)
+  let_time_pass()
   result = run_command(arguments)
   expect result.exit_code == 0 and result.stdout == ""
   after = metadata("in") else panic("the input is gone")
