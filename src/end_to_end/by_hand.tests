@@ -1,5 +1,5 @@
 // Makes recordings whose every sample, chunk and offset was worked out by hand.
-import ./plain { Chunk, Kind, Track, box, file_of, index_box, track_of_words }
+import ../plain { Chunk, Kind, Track, box, file_of, index_box, track_of_words }
 
 // Makes a track with a sample for each word. One that's given no duration lasts a tick.
 pub fn timed(
