@@ -4,6 +4,7 @@ import server/scenarios {
   CommandResult, read_file_bytes, run_command, set_disk_fault, start_command, write_file,
 }
 import ./plain { box, file_of }
+import ./end_to_end/by_hand { Layout, recording, timed }
 import ./end_to_end/machine { episode, failure, tracks, upload, with_tool }
 
 test "a recording is rearranged into another file, in place, or to standard output" with scenarios {
@@ -65,9 +66,19 @@ test "a damaged recording is refused, and nothing is written" with scenarios {
   })
 }
 
+test "a recording whose chunks overlap is refused" with scenarios {
+  used = [timed(:sound, 1, 0, "s0"), timed(:picture, 1, 0, "P0")]
+  layout = Layout { data: "s0P0", chunks: [[(1, 20)], [(1, 21)]], is_index_first: false }
+  with_tool(() => {
+    write_file("overlap.reel", recording(used, layout))
+    expect run_command("overlap.reel -") == failure(1, "overlap.reel: two chunks overlap")
+  })
+}
+
 test "a file that can't be read or written is named" with scenarios {
   with_tool(() => {
     expect run_command("x out") == failure(2, `"x": no such file or folder`)
+    expect run_command("missing.reel -") == failure(2, `"missing.reel": no such file or folder`)
     expect run_command("in x/out") == failure(2, `"x/out": no such file or folder`)
     set_disk_fault(:full)
     expect run_command("in in") == failure(2, `"in": the disk is full`)
@@ -101,6 +112,7 @@ test "a wrong option is named, and nothing is written" with scenarios {
   (options, name) = each(
     ("--from 0:5", "--from"),
     ("--from 0:5 --from 1", "--from"),
+    ("--to 1 --to 2", "--to"),
     ("--to 4294967296", "--to"),
     ("--to 4294967295.05", "--to"),
     ("--from 0.0500", "--from"),

@@ -207,6 +207,30 @@ test "a zero at the start of a fraction counts" with scenarios {
   expect_output("--from 0.05 --to 0.5", recording(whole, input), output, after: 311, kept: "4 of 6")
 }
 
+// Sound that has a tick at 1.75 s, and chapters that only have one at each whole second.
+fn coarse_chapters() -> List<u8> {
+  used = [
+    timed(:sound, 4, 0, "s0 s1 s2 s3 s4 s5 s6 s7 s8 s9 sa sb"),
+    timed(:chapters, 1, 0, "Intro Talk", [2, 1]),
+  ] + padding(5, :sound, 8000)
+  data = "s0s1s2s3s4s5s6s7s8s9sasbIntroTalk"
+  recording(used, Layout { data, chunks: [[(12, 20)], [(2, 44)]], is_index_first: false })
+}
+
+test "a chapter that starts in an excerpt can put the shift before --from" with scenarios {
+  used = [timed(:sound, 4, 3, "s7 s8 s9 sa sb"), timed(:chapters, 1, 0, "Intro Talk")]
+    + padding(5, :sound, 8000)
+  chunks: List<List<(Int, Int)>> = [[(3, 321), (2, 331)], [(1, 316), (1, 327)]]
+  output = recording(used, Layout { data: "Intros7s8s9Talksasb", chunks })
+  expect_output("--from 1.75", coarse_chapters(), output, after: 323, kept: "7 of 14")
+}
+
+test "a chapter that's only carried in leaves the shift at --from" with scenarios {
+  used = [timed(:sound, 4, 0, "s7"), timed(:chapters, 1, 0, "Intro")] + padding(5, :sound, 8000)
+  output = recording(used, Layout { data: "s7Intro", chunks: [[(1, 292)], [(1, 294)]] })
+  expect_output("--from 1.75 --to 1.9", coarse_chapters(), output, after: 299, kept: "2 of 14")
+}
+
 // Returns the tracks that a player finds in an excerpt of `show`.
 fn tracks_of_excerpt(options: Str) -> List<Track> {
   write_file("in", show(0))
@@ -273,9 +297,9 @@ test "an excerpt can't replace its input" with scenarios {
 
 test "damage outside an excerpt is still refused" with scenarios {
   options = each("--to 1", "--without picture", "--from 99")
-  used = [timed(:sound, 1, 0, "s0"), timed(:picture, 1, 5, "P5")]
+  used = [timed(:sound, 1, 0, "s0"), timed(:picture, 1, each(0, 5), "P0")]
   with_tool(() => {
-    layout = Layout { data: "s0P5", chunks: [[(1, 20)], [(1, 23)]], is_index_first: false }
+    layout = Layout { data: "s0P0", chunks: [[(1, 20)], [(1, 23)]], is_index_first: false }
     write_file("in", recording(used, layout))
     expect run_command("{options} in -") == failure(1, "in: a chunk is outside the data box")
   })

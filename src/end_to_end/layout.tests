@@ -1,6 +1,6 @@
 // The order of an output's samples, and how many of its bytes playback needs.
 import server/scenarios { CommandResult, read_file_bytes, run_command, write_file }
-import ../plain
+import ../plain { Chunk, box, file_of, index_box }
 import ./by_hand { Layout, padding, recording, timed }
 import ./machine { expect_output, with_tool }
 
@@ -102,4 +102,22 @@ test "a track's chunk goes on across slots, until another track has a sample" wi
   }
 
   expect_output("", recording(used, input), recording(used, output), before: 320, after: 323)
+}
+
+test "needless wide offsets are narrowed, and split runs are joined" with scenarios {
+  used = [timed(:sound, 1, 0, "s0 s1 s2")]
+  chunks: List<Chunk> = [
+    Chunk { sample_count: 1, offset: 24 },
+    Chunk { sample_count: 1, offset: 22, is_wide: true },
+    Chunk { sample_count: 1, offset: 20, is_wide: true },
+  ]
+
+  input = file_of([box("data", "s2s1s0"), index_box(used, [chunks], longest_run: 1)])
+  output = recording(used, Layout { data: "s0s1s2", chunks: [[(3, 90)]] })
+  expect_output("", input, output, before: 160, after: 92)
+}
+
+test "a recording may have no tracks" with scenarios {
+  input = recording([], Layout { data: "", chunks: [], is_index_first: false })
+  expect_output("", input, recording([], Layout { data: "", chunks: [] }), before: 33, after: 21)
 }
