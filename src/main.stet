@@ -94,7 +94,7 @@ fn rearrange_file(input: Path, output: Path?, wanted: Excerpt?) {
 
   size = source.file.size()
   job = rearrange.prepare(size, (at, edit into) => source.read(at, edit into), excerpt: wanted)
-  report = job.report(size)
+  report = job.report()
   has_report = not would_hold_report(output)
 
   // A signal cancels the save, so that it removes its temporary file, which may be huge.
@@ -151,8 +151,7 @@ fn save_in_place(path: Path, input: Input, job: Job) {
     Job.changes_nothing returned false or is_file_or_free returned false
   }
 
-  if is_file_or_free(path)
-      and job.changes_nothing(input.file.size(), (at, edit into) => input.read(at, edit into)) {
+  if is_file_or_free(path) and job.changes_nothing((at, edit into) => input.read(at, edit into)) {
     // The run that saved it may have been killed before its rename was on disk.
     io.sync_parent(file_details.resolve_link(path))
     if version_at(path) != input.opened { fail io.error(path, :changed) }

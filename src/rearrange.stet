@@ -61,7 +61,10 @@ pub fn prepare<E>(
   narrow_reach: u32 = widening.narrow_reach,
   excerpt: Excerpt? = none,
 ) -> Job {
-  claim if succeeds { result.excerpt == excerpt }
+  claim if succeeds {
+    result.input.file_size == file_size and result.excerpt == excerpt
+  }
+
   claim if succeeds { Plan.new returned _ }  // Main's claims about signals and saves rely on this.
 
   input = recording.open(file_size, read_at)
@@ -171,11 +174,10 @@ pub fn Job.write_output<E>(
 // starts with the new index has each one where that puts it, and they fill its data box.
 pub fn Job.changes_nothing<E>(
   self,
-  file_size: Size,
   read_at: fn(Size, edit [u8]) fails E,
   piece_size: pieces.PieceSize = pieces.piece_size,
 ) -> Bool {
-  if file_size != @output.data_start + @output.data_size() { return false }
+  if @input.file_size != @output.data_start + @output.data_size() { return false }
 
   var at = 0
   for expected in @output.header().chunks(piece_size) {
@@ -197,10 +199,10 @@ fn Job.skipped_bytes(self) -> List<Size> {
   })
 }
 
-pub fn Job.report(self, file_size: Size) -> Report {
+pub fn Job.report(self) -> Report {
   claim result.before.is_right_for(@input.entries, @input.index_body.end)
   claim result.after.is_right_for(@output.entries, 8 + 12 + index.body_size_of(@output.entries))
-  claim result.before.file_size == file_size
+  claim result.before.file_size == @input.file_size
     and result.after.file_size == @output.data_start + data_size_of(@output.chunks)
   claim result.wide_offsets == plan.wide_count(@output.entries)
 
@@ -209,7 +211,7 @@ pub fn Job.report(self, file_size: Size) -> Report {
   Report {
     before: Startup {
       bytes_needed: playback.bytes_needed(@input.entries, @input.index_body.end),
-      file_size,
+      file_size: @input.file_size,
     },
     after: Startup {
       bytes_needed: playback.bytes_needed(@output.entries, @output.index_end()),

@@ -14,7 +14,7 @@ fn run(file: [u8], limits: Limits, wanted: Excerpt? = none) -> (List<u8>, Report
   job = prepare(file.size, in_memory.reader(file), limits.narrow_reach, wanted)
   var output = List<u8>()
   _ = job.write_output(in_memory.reader(file), bytes => output.extend(bytes), limits.piece_size)
-  (output, job.report(file.size))
+  (output, job.report())
 }
 
 fn rearranged(file: [u8], limits: Limits = Limits {}) -> List<u8> { run(file, limits).0 }
@@ -42,7 +42,7 @@ test "a second run changes nothing" (seed: u32, from_end: u8, piece_size: SmallP
 
 fn changes_nothing(file: [u8], piece_size: SmallPiece) -> Bool {
   job = prepare(file.size, in_memory.reader(file))
-  job.changes_nothing(file.size, in_memory.reader(file), piece_size)
+  job.changes_nothing(in_memory.reader(file), piece_size)
 }
 
 test "a file is only called finished if the output is the same" (seed: u32, piece: SmallPiece) {

@@ -16,6 +16,7 @@ pub data Span { start: Size, end: Size } where start <= end
 pub fn Span.size(self) -> Size { @end - @start }
 
 pub type Recording {
+  pub readonly file_size: Size,
   pub readonly entries: Index,
   pub readonly chunks: List<List<Span>>,  // Each track's chunks, in the order that they play.
   pub readonly index_body: Span,
@@ -56,12 +57,13 @@ pub fn box_header(tag: Str, body_size: Size) -> List<u8> {
 // `read_at` fills a buffer from an offset in the file. It's never asked for bytes past `file_size`.
 pub fn open<E>(file_size: Size, read_at: fn(Size, edit [u8]) fails E) -> Recording {
   claim never panics
+  claim if succeeds { result.file_size == file_size }
 
   (index_body, data_body) = find_boxes(file_size, read_at)
   entries = read_index(index_body, first_index_read, read_at)
   chunks = entries.map(entry => locate_chunks(entry, data_body))
   if any_overlap(chunks) { fail Damage.chunks_overlap }
-  Recording { entries, chunks, index_body, data_body }
+  Recording { file_size, entries, chunks, index_body, data_body }
 }
 
 // Returns where the bodies of the index box and the data box are.
