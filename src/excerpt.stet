@@ -1,4 +1,4 @@
-// Chooses the samples of a track that an excerpt keeps, and gives them their new times.
+// Chooses the samples that an excerpt keeps, and gives them their new times.
 part proofs/excerpt
 
 import ./clock_time { Seconds }
@@ -11,8 +11,18 @@ import ./timing { Playhead, tick_of }
 pub data Excerpt { from: Seconds = 0, to: Seconds? = none, without: List<Kind> = [] }
   where to is none or from < (to else 0)
 
-// A track of an excerpt. It has consecutive samples of the input's track, from `first_sample` on.
-pub data Cut { track: Track, first_sample: u32 }
+// A track's samples from `first` up to, but not including, `end`.
+pub data Stretch { first: u32, end: u32 }
+
+// What an excerpt takes from one recording.
+pub type Selection {
+  pub readonly excerpt: Excerpt,
+  pub readonly shift: Seconds,       // How far its samples go back.
+  pub readonly kept: List<Stretch>,  // One for each of the recording's tracks.
+}
+
+// An excerpt would have no sound or picture.
+pub data NothingToPlay {}
 
 // A shift before `from` has made a first time or a duration too large for the format.
 pub data TooManyTicks {}
@@ -96,32 +106,36 @@ pub spec fn Excerpt.gives(self, track: Track, shift: Seconds, first: Int, cut: T
     }
 }
 
+// Whether the stretch has just the samples that the rules keep.
+pub spec fn Excerpt.keeps_just(self, track: Track, kept: Stretch) -> Bool {
+  kept.first <= kept.end <= track.durations.size
+    and every sample in 0..track.durations.size { @keeps(track, sample) == kept.has(sample) }
+}
+
+pub spec fn Stretch.has(self, sample: Int) -> Bool { @first <= sample < @end }
+
+// Whether it has the shift and the samples that the rules give for these tracks.
+pub spec fn Selection.is_from(self, entries: [Entry]) -> Bool {
+  @excerpt.has_shift(entries, @shift)
+    and @kept.size == entries.size
+    and every i, entry in entries { @excerpt.keeps_just(entry.track, @kept[i]) }
+}
+
+// Whether `cut` is what the rules make of `track`, which is the recording's track of that number.
+pub spec fn Selection.gives(self, number: Int, track: Track, cut: Track) -> Bool {
+  @kept.get(number) is some(kept) and @excerpt.gives(track, @shift, kept.first, cut)
+}
+
 // Excerpts that meet share no sound sample, and together have all the sound from the start of one
 // to the end of the other, whatever their shifts.
-pub proof fn parts_meet(
-  track: Track,
-  sample: Int,
-  earlier: Excerpt,
-  earlier_shift: Seconds,
-  later: Excerpt,
-  later_shift: Seconds,
-) {
-  require track.durations.size == track.sizes.size and track.sizes.has_no_zero()
-  require track.kind is :sound and 0 <= sample < track.sizes.size
-  require earlier_shift <= earlier.from and earlier.can_shift(track, earlier_shift)
-  require later_shift <= later.from and later.can_shift(track, later_shift)
-  require earlier.fits(track, earlier_shift) and later.fits(track, later_shift)
+pub proof fn parts_meet(track: Track, sample: Int, earlier: Excerpt, later: Excerpt) {
+  require track.kind is :sound and 0 <= sample < track.durations.size
   require earlier.to == later.from
     and not earlier.without.has(:sound)
     and not later.without.has(:sound)
-  claim not (earlier.cut(track, earlier_shift).has(sample)
-    and later.cut(track, later_shift).has(sample))
-  claim (earlier.cut(track, earlier_shift).has(sample) or later.cut(track, later_shift).has(sample))
+  claim not (earlier.kept_samples(track).has(sample) and later.kept_samples(track).has(sample))
+  claim (earlier.kept_samples(track).has(sample) or later.kept_samples(track).has(sample))
     == Excerpt { from: earlier.from, to: later.to }.has_start_of(track, sample)
-}
-
-spec fn Cut.has(self, sample: Int) -> Bool {
-  @first_sample <= sample < @first_sample + @track.sizes.size
 }
 
 // Tracks don't drift apart. At every rate, each sample goes back by exactly the same number of
@@ -154,9 +168,49 @@ pub proof fn exact_shift_fits(excerpt: Excerpt, track: Track) {
   claim excerpt.fits(track, excerpt.from)
 }
 
+pub fn Excerpt.select(self, entries: [Entry]) -> Selection {
+  claim result.excerpt == self and result.is_from(entries)
+
+  kept = entries.map(entry => @kept_samples(entry.track))
+  Selection { excerpt: self, shift: @shift(entries), kept }
+}
+
+// Returns the excerpt's tracks, given those that it was selected from.
+pub fn Selection.cut_tracks(self, entries: [Entry]) -> List<Track> {
+  proved require index.is_valid(entries) and @is_from(entries)
+  claim if succeeds {
+    result.size == entries.size and every i, cut in result {
+      @gives(i, entries[i].track, cut)
+        and cut.durations.size == cut.sizes.size
+        and cut.sizes.has_no_zero()
+    }
+  }
+
+  claim if succeeds {
+    any cut in result { cut.has_sound_or_picture() }
+  }
+
+  spec has_nothing_to_play = every entry in entries {
+    every sample in 0..entry.track.sizes.size {
+      entry.track.kind is :chapters or not @excerpt.keeps(entry.track, sample)
+    }
+  }
+
+  // If its ticks fit, it's refused just when the rules keep no sound or picture.
+  claim if every entry in entries { @excerpt.fits(entry.track, @shift) } {
+    if has_nothing_to_play { fails NothingToPlay } else { succeeds }
+  } else {
+    fails TooManyTicks
+  }
+
+  cuts = List.filled_by(entries.size, i => @excerpt.cut(entries[i].track, @kept[i], @shift))
+  if cuts.all(cut => cut.kind is :chapters or cut.sizes.size == 0) { fail NothingToPlay {} }
+  cuts
+}
+
 // Returns the time by which samples go back. Rounding `from` to each track's own ticks would put
 // the tracks out of step, so this is on a tick of all that have a sample to move.
-pub fn Excerpt.shift(self, entries: [Entry]) -> Seconds {
+fn Excerpt.shift(self, entries: [Entry]) -> Seconds {
   claim never panics
   claim @has_shift(entries, result)
 
@@ -180,22 +234,22 @@ fn Excerpt.moves_a_sample(self, track: Track) -> Bool {
     @keeps(track, sample) and not @carries_in(track, sample)
   }
 
-  (first, end) = @kept_samples(track)
+  Stretch { first, end } = @kept_samples(track)
   first < end and start_milliticks(track, end - 1) >= milliticks(track, @from)
 }
 
 // Its work depends on the number of runs in the track's tables, and not on the number of samples.
-pub fn Excerpt.cut(self, track: Track, shift: Seconds) -> Cut {
+fn Excerpt.cut(self, track: Track, kept: Stretch, shift: Seconds) -> Track {
   proved require track.durations.size == track.sizes.size and track.sizes.has_no_zero()
-  proved require shift <= @from and @can_shift(track, shift)
+  proved require @keeps_just(track, kept) and shift <= @from and @can_shift(track, shift)
   claim never panics
   claim succeeds == @fits(track, shift)
-  claim if succeeds { @gives(track, shift, result.first_sample, result.track) }
+  claim if succeeds { @gives(track, shift, kept.first, result) }
   claim if succeeds {
-    result.track.durations.size == result.track.sizes.size and result.track.sizes.has_no_zero()
+    result.durations.size == result.sizes.size and result.sizes.has_no_zero()
   }
 
-  (first, end) = @kept_samples(track)
+  Stretch { first, end } = kept
   var sizes = Runs.new()
   sizes.extend(track.sizes, first, end)
   cut = Track {
@@ -207,17 +261,14 @@ pub fn Excerpt.cut(self, track: Track, shift: Seconds) -> Cut {
   }
 
   proof has_new_times(self, track, shift, first, cut)
-  Cut { track: cut, first_sample: first }
+  cut
 }
 
-// Returns the first sample that's kept, and the one after the last.
-fn Excerpt.kept_samples(self, track: Track) -> (u32, u32) {
-  claim result.0 <= result.1 <= track.durations.size
-  claim every sample in 0..track.durations.size {
-    @keeps(track, sample) == (result.0 <= sample < result.1)
-  }
+fn Excerpt.kept_samples(self, track: Track) -> Stretch {
+  claim never panics
+  claim @keeps_just(track, result)
 
-  if @without.has(track.kind) { return (0, 0) }
+  if @without.has(track.kind) { return Stretch { first: 0, end: 0 } }
 
   from = milliticks(track, @from)
   var playhead = Playhead(track)
@@ -228,10 +279,10 @@ fn Excerpt.kept_samples(self, track: Track) -> (u32, u32) {
     first -= 1  // The sample before is carried in.
   }
 
-  to = @to else return (first, track.durations.size)
+  to = @to else return Stretch { first, end: track.durations.size }
   playhead.pass_until(round_up_to_tick(milliticks(track, to)))
   proof splits_at(track, playhead.passed, time_in(track, to))
-  (first, playhead.passed)
+  Stretch { first, end: playhead.passed }
 }
 
 // Only the first and the last of the samples can change their durations.

@@ -10,14 +10,18 @@ fn shift_of(excerpt: Excerpt, tracks: [Track]) -> Seconds {
   excerpt.shift(tracks.map(track => Entry { track, chunks: index.ChunkTable {} }))
 }
 
-fn cut_alone(excerpt: Excerpt, track: Track) -> Cut {
-  excerpt.cut(track, shift_of(excerpt, [track]))
+fn cut_by(excerpt: Excerpt, track: Track, shift: Seconds) -> Track {
+  excerpt.cut(track, excerpt.kept_samples(track), shift)
+}
+
+fn cut_alone(excerpt: Excerpt, track: Track) -> Track {
+  cut_by(excerpt, track, shift_of(excerpt, [track]))
 }
 
 // Expects that the cut begins at that sample of the track, and has these times.
 fn expect_cut(excerpt: Excerpt, track: Track, first_sample: u32, first_tick: u32, pairs: Pairs) {
   expected = track_of(track.kind, track.ticks_per_second, first_tick, pairs)
-  expect cut_alone(excerpt, track) == Cut { track: expected, first_sample }
+  expect cut_alone(excerpt, track) == expected and excerpt.kept_samples(track).first == first_sample
 }
 
 test "sound that straddles the start is left out, and sound that straddles the end stays whole" {
@@ -40,8 +44,8 @@ test "a sample that ends at the start, or starts at the end, is left out" {
 test "a track with no samples left gets a first time of 0" {
   kind = each(Kind.all)
   excerpt = each(Excerpt { to: 3 }, Excerpt { from: 5 }, Excerpt { without: [kind] })
-  expect cut_alone(excerpt, track_of(kind, 2, 6, [(4, 1)])).track == track_of(kind, 2, 0, [])
-  expect cut_alone(excerpt, track_of(kind, 2, 6, [])).track == track_of(kind, 2, 0, [])
+  expect cut_alone(excerpt, track_of(kind, 2, 6, [(4, 1)])) == track_of(kind, 2, 0, [])
+  expect cut_alone(excerpt, track_of(kind, 2, 6, [])) == track_of(kind, 2, 0, [])
 }
 
 test "billions of samples are cut at once, at the highest rate and the latest time" {
@@ -100,9 +104,9 @@ test "a fraction is exact at the highest rate and the latest time" {
 test "a first time or a duration that an early shift makes too large is refused" {
   kind = each(Kind.all)
   excerpt = Excerpt { from: 1.75 }
-  expect excerpt.cut(track_of(kind, 2, 3, [(2, max_size)]), 1) fails TooManyTicks {}
+  expect cut_by(excerpt, track_of(kind, 2, 3, [(2, max_size)]), 1) fails TooManyTicks {}
 
-  cut = excerpt.cut(track_of(kind, 2, 3, [(2, max_size - 1)]), 1).track
+  cut = cut_by(excerpt, track_of(kind, 2, 3, [(2, max_size - 1)]), 1)
   expect max(cut.first_tick, cut.durations.runs[0].value) == max_size
 }
 
@@ -112,6 +116,6 @@ test "the tracks are the plain version's" (seed: u32) {
     expected = in_memory.open(plain.rearranged(plain.excerpt_of(made.tracks, excerpt))).tracks()
     tracks = in_memory.open(made.file).tracks()
     shift = shift_of(excerpt, tracks)
-    expect tracks.map(track => excerpt.cut(track, shift).track) == expected
+    expect tracks.map(track => cut_by(excerpt, track, shift)) == expected
   }
 }

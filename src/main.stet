@@ -8,10 +8,10 @@ import io
 import sockets
 import ./clock_time { Time }
 import ./damage { Damage }
-import ./excerpt { Excerpt, TooManyTicks }
+import ./excerpt { Excerpt, NothingToPlay, TooManyTicks }
 import ./index { Kind }
 import ./plan { Plan }
-import ./rearrange { Job, NothingToPlay }
+import ./rearrange { Job }
 import ./version { Version }
 
 // The only way that a file is changed is by a save, which replaces all of it or nothing.

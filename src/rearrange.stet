@@ -1,8 +1,7 @@
 // The whole job, from one recording to another. It uses no ports.
 part proofs/rearrange
 
-import ./clock_time { Seconds }
-import ./excerpt { Excerpt, TooManyTicks }
+import ./excerpt { Excerpt, Selection }
 import ./index { Entry, Track }
 import ./interleave { Chunk, samples_in, data_size_of }
 import ./pieces { bytes_in, offsets_in, offsets_of, origins_of }
@@ -27,31 +26,27 @@ pub data Report {
   kept: Kept?,
 }
 
-// An excerpt would have no sound or picture.
-pub data NothingToPlay {}
-
 // An input whose index has passed every check, and the plan for its output.
 pub type Job {
   input: Recording,
-  excerpt: Excerpt?,
-  shift: Seconds,  // How far an excerpt's samples go back.
-  // The sample of each of the input's tracks that the output's starts at.
-  first_samples: List<u32>,
+  selection: Selection?,  // This is none unless the output is an excerpt.
   output: Plan,
 }
   // The output has the input's tracks, with each sample's size and time, or else just what the
   // rules for an excerpt make of them.
-  claim @output.entries.size == @input.entries.size and @first_samples.size == @input.entries.size
+  claim @output.entries.size == @input.entries.size
   claim every i, entry in @output.entries {
-    if @excerpt is some(wanted) {
-      wanted.gives(@input.entries[i].track, @shift, @first_samples[i], entry.track)
+    if @selection is some(selection) {
+      selection.gives(i, @input.entries[i].track, entry.track)
     } else {
-      entry.track == @input.entries[i].track and @first_samples[i] == 0
+      entry.track == @input.entries[i].track
     }
   }
 
-  claim if @excerpt is some(wanted) { wanted.has_shift(@input.entries, @shift) }
-  claim @excerpt is none or any entry in @output.entries { entry.track.has_sound_or_picture() }
+  claim if @selection is some(selection) {
+    selection.is_from(@input.entries)
+      and any entry in @output.entries { entry.track.has_sound_or_picture() }
+  }
 
 // The command always uses the default reach, and the default size of a piece below. Tests shrink
 // them, so that small files reach every case.
@@ -62,46 +57,25 @@ pub fn prepare<E>(
   excerpt: Excerpt? = none,
 ) -> Job {
   claim if succeeds {
-    result.input.file_size == file_size and result.excerpt == excerpt
+    result.input.file_size == file_size and result.selection?.excerpt == excerpt
   }
 
   claim if succeeds { Plan.new returned _ }  // Main's claims about signals and saves rely on this.
 
   input = recording.open(file_size, read_at)
-  shift = excerpt?.shift(input.entries) else 0
-  (tracks, first_samples) = if excerpt is some(wanted) {
-    cut_tracks(input.entries, wanted, shift)
-  } else {
-    (input.tracks(), List.filled(input.entries.size, u32(0)))
-  }
-
+  selection = excerpt?.select(input.entries)
+  tracks = selection?.cut_tracks(input.entries) else input.tracks()
   output = Plan(tracks, narrow_reach)
-  Job { input, excerpt, shift, first_samples, output }
+  Job { input, selection, output }
 }
 
-// Returns an excerpt's tracks, and the sample of the input's at which each starts.
-fn cut_tracks(entries: [Entry], wanted: Excerpt, shift: Seconds) -> (List<Track>, List<u32>) {
-  proved require index.is_valid(entries) and wanted.has_shift(entries, shift)
-
-  spec has_nothing_to_play = every entry in entries {
-    every sample in 0..entry.track.sizes.size {
-      entry.track.kind is :chapters or not wanted.keeps(entry.track, sample)
-    }
-  }
-
-  // If its ticks fit, it's refused just when the rules keep no sound or picture.
-  claim if every entry in entries { wanted.fits(entry.track, shift) } {
-    if has_nothing_to_play { fails NothingToPlay } else { succeeds }
+// The sample of one of the input's tracks at which the output's track starts.
+spec fn Job.first_sample(self, track: Int) -> Int {
+  if @selection is some(selection) and selection.kept.get(track) is some(kept) {
+    kept.first
   } else {
-    fails TooManyTicks
+    0
   }
-
-  cuts = entries.map(entry => wanted.cut(entry.track, shift))
-  if cuts.all(cut => cut.track.kind is :chapters or cut.track.sizes.size == 0) {
-    fail NothingToPlay {}
-  }
-
-  (cuts.map(cut => cut.track), cuts.map(cut => cut.first_sample))
 }
 
 // Whether each of a's samples has the same bytes as b's that's `first` further on, where each
@@ -139,7 +113,7 @@ pub fn Job.write_output<E>(
       result.written.starts_with(plan.header_bytes(@output.entries, data_size_of(@output.chunks)))
         and result.written.size == @output.data_start + data_size_of(@output.chunks)
         and every i, entry in @output.entries {
-          has_same_samples(result.written, entry, file, @input.entries[i], @first_samples[i])
+          has_same_samples(result.written, entry, file, @input.entries[i], @first_sample(i))
         }
     }
   }
@@ -160,7 +134,7 @@ pub fn Job.write_output<E>(
   prove every file: List<u8> {
     if transcript.agrees_with(file) and @input.data_body.end <= file.size {
       every i, entry in @output.entries {
-        has_same_samples(transcript.written, entry, file, @input.entries[i], @first_samples[i])
+        has_same_samples(transcript.written, entry, file, @input.entries[i], @first_sample(i))
       }
     }
   } by {
@@ -194,8 +168,9 @@ pub fn Job.changes_nothing<E>(
 fn Job.skipped_bytes(self) -> List<Size> {
   claim are_skipped(self, result)
 
-  List.filled_by(@first_samples.size, i => {
-    Int(@input.entries[i].track.sizes.sum_before(@first_samples[i]))
+  selection = @selection else return List.filled(@input.entries.size, 0)
+  List.filled_by(@input.entries.size, i => {
+    Int(@input.entries[i].track.sizes.sum_before(selection.kept[i].first))
   })
 }
 
@@ -219,7 +194,7 @@ pub fn Job.report(self) -> Report {
     },
     wide_offsets: @output.entries.sum(entry => entry.chunks.wide_offsets.size),
     unused_bytes: @input.data_body.size() - sample_bytes,
-    kept: if @excerpt is none { none } else { kept },
+    kept: if @selection is none { none } else { kept },
   }
 }
 

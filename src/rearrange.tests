@@ -1,4 +1,6 @@
+import ./clock_time { Seconds }
 import ./damage { Damage }
+import ./excerpt { NothingToPlay }
 import ./generated
 import ./in_memory
 import ./plain

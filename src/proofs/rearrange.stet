@@ -3,7 +3,7 @@ part of rearrange
 
 spec fn are_skipped(job: Job, skipped: [Size]) -> Bool {
   skipped.size == job.input.entries.size and every i in 0..skipped.size {
-    skipped[i] == job.input.entries[i].track.bytes_before(job.first_samples[i])
+    skipped[i] == job.input.entries[i].track.bytes_before(job.first_sample(i))
   }
 }
 
@@ -20,14 +20,14 @@ spec fn is_copy(job: Job, skipped: [Size], file: [u8], output: [u8]) -> Bool {
 proof fn keeps_samples(job: Job, skipped: [Size], file: [u8], output: [u8]) {
   require is_copy(job, skipped, file, output)
   claim every i, entry in job.output.entries {
-    has_same_samples(output, entry, file, job.input.entries[i], job.first_samples[i])
+    has_same_samples(output, entry, file, job.input.entries[i], job.first_sample(i))
   }
 
   prove every track, entry in job.output.entries {
-    has_same_samples(output, entry, file, job.input.entries[track], job.first_samples[track])
+    has_same_samples(output, entry, file, job.input.entries[track], job.first_sample(track))
   } by {
     source = job.input.entries[track]
-    first = job.first_samples[track]
+    first = job.first_sample(track)
     prove every chunk in 0..entry.chunks.sample_counts.size {
       every source_chunk in 0..source.chunks.sample_counts.size {
         every sample in 0..entry.track.sizes.size {
@@ -55,7 +55,7 @@ proof fn keeps_sample(
   require is_copy(job, skipped, file, output), 0 <= place.track < job.output.entries.size
   require job.output.entries[place.track].chunks.holds(place.chunk, place.sample)
 
-  spec source_sample = job.first_samples[place.track] + place.sample
+  spec source_sample = job.first_sample(place.track) + place.sample
 
   require job.input.entries[place.track].chunks.holds(source_chunk, source_sample)
 
@@ -69,8 +69,8 @@ proof fn keeps_sample(
   first_byte = entry.track.bytes_before(place.sample)
   size = entry.track.bytes_before(place.sample + 1) - first_byte
   origins = origins_of(job.output.chunks, job.input.chunks, skipped)
-  sizes_follow_source(entry.track, source.track, job.first_samples[place.track], place.sample)
-  sizes_follow_source(entry.track, source.track, job.first_samples[place.track], place.sample + 1)
+  sizes_follow_source(entry.track, source.track, job.first_sample(place.track), place.sample)
+  sizes_follow_source(entry.track, source.track, job.first_sample(place.track), place.sample + 1)
   is_inside_chunk(source, source_chunk, source_sample)
   sample_is_copied(job, skipped, place)
   sample_is_in_source(job.input.chunks[place.track], source, source_chunk, source_sample)
