@@ -6,10 +6,10 @@ import file_changes { Writer, save_by_writer }
 import file_details
 import io
 import sockets
-import ./clock_time { Time }
 import ./damage { Damage }
 import ./excerpt { Excerpt, NothingToPlay, TooManyTicks }
-import ./index { Kind }
+import ./input { Input }
+import ./options { Options }
 import ./plan { Plan }
 import ./rearrange { Job }
 import ./version { Version }
@@ -41,31 +41,6 @@ claim before io.save_or_print(output, _) {
     or any io.open(input) returned _ { is_input(output, input) returned false }
 }
 
-// Moves a recording's index to the front, and interleaves its tracks by time. With any option, it
-// writes an excerpt, which can't replace INPUT.
-data Options {
-  from: Time?,             // start at this time, in seconds: 90, 1:30.25 or 0:01:30.125
-  to: Time?,               // end at this time
-  without: List<Kind>,     // leave out every sample of this kind
-  input: cli.File,         // the recording to read
-  output: cli.FileOrDash,  // where to write it, which may be INPUT, or - for standard output
-}
-  where to is none or (from?.seconds else 0) < (to?.seconds else 0),
-    "--to has to be later than --from"
-
-Options is cli.Cli {
-  from as "--from TIME",
-  to as "--to TIME",
-  without as "--without KIND",
-  input as "INPUT",
-  output as "OUTPUT"
-}
-
-fn Options.excerpt(self) -> Excerpt? {
-  if @from is none and @to is none and @without.is_empty() { return none }
-  Excerpt { from: @from?.seconds else 0, to: @to?.seconds, without: @without }
-}
-
 // Standard output was redirected to the input, which would be overwritten or added to as it's read.
 data PrintsIntoInput {}
 
@@ -78,9 +53,6 @@ data OpenForWriting {}
 // Another file has taken the name that was being saved, or the one that had it is gone.
 data NameTaken {}
 
-// The recording that's being read, and how it was when it was opened.
-type Input { file: io.File, opened: Version }
-
 // A file is only replaced once all of the output is on disk, so the output may be the input.
 fn rearrange_file(input: Path, output: Path?, wanted: Excerpt?) {
   // This is asked twice, since a newer file can take the name between its looks at the two paths.
@@ -92,8 +64,7 @@ fn rearrange_file(input: Path, output: Path?, wanted: Excerpt?) {
     refuse_if_open_for_writing(output else fail PrintsIntoInput {})
   }
 
-  size = source.file.size()
-  job = rearrange.prepare(size, (at, edit into) => source.read(at, edit into), excerpt: wanted)
+  job = source.prepare(wanted)
   report = job.report()
   has_report = not would_hold_report(output)
 
@@ -151,7 +122,7 @@ fn save_in_place(path: Path, input: Input, job: Job) {
     Job.changes_nothing returned false or is_file_or_free returned false
   }
 
-  if is_file_or_free(path) and job.changes_nothing((at, edit into) => input.read(at, edit into)) {
+  if is_file_or_free(path) and input.is_finished(job) {
     // The run that saved it may have been killed before its rename was on disk.
     io.sync_parent(file_details.resolve_link(path))
     if version_at(path) != input.opened { fail io.error(path, :changed) }
@@ -211,27 +182,8 @@ fn replace_if_unchanged(path: Path, seen: Version?, input: Input, job: Job, is_i
 
 fn version_at(path: Path) -> Version? { Version.of(try file_details.metadata(path, follow: true)) }
 
-fn Input.open(path: Path) -> Input {
-  file = io.open(path)
-  metadata = file_details.metadata_of(file)
-  if metadata.kind is :folder { fail file.error(:is_folder) }
-  if metadata.kind is not :file { fail file.error(:not_file) }
-  Input { file, opened: Version.of(metadata) }
-}
-
-fn Input.read(self, at: Size, edit into: [u8]) {
-  if @file.read_at(at, edit into) < into.size { fail @file.error(:changed) }
-}
-
-// This is called inside the save, so that a recording that's still being written isn't saved.
-fn Input.copy_out(self, job: Job, write: fn([u8]) fails io.Error) {
-  _ = job.write_output((at, edit into) => @read(at, edit into), write)
-  @refuse_if_changed()
-}
-
-fn Input.refuse_if_changed(self) {
-  now = Version.of(file_details.metadata_of(@file))
-  if not now.has_bytes_of(@opened) { fail @file.error(:changed) }
+fn report_failure(exit_code: u8, message: LogLine) -> u8 {
+  io.report(exit_code, "index-to-front: {message}")
 }
 
 fn main() -> u8 {
@@ -239,24 +191,18 @@ fn main() -> u8 {
     return cli.report(e)
   }
 
-  wanted = options.excerpt()
-  rearrange_file(options.input.path(), options.output.path(), wanted) catch failure {
-    return match failure {
-      Damage(damage) => io.report(1, "index-to-front: {options.input}: {damage.message}")
-      PrintsIntoInput(_) =>
-        io.report(2, "index-to-front: {options.input}: it's also standard output")
-      ReplacesInput(_) =>
-        io.report(2, "index-to-front: {options.input}: an excerpt can't replace its input")
-      OpenForWriting(_) =>
-        io.report(2, "index-to-front: {options.input}: another program has it open for writing")
-      NothingToPlay(_) =>
-        io.report(2, "index-to-front: {options.input}: the excerpt has nothing to play")
-      TooManyTicks(_) => io.report(
-        2,
-        "index-to-front: {options.input}: the excerpt's times don't fit, so use a whole --from",
-      )
-      io.Error(error) => io.report(2, "index-to-front: {error}")
+  rearrange_file(options.input.path(), options.output.path(), options.excerpt()) catch failure {
+    (exit_code, reason): (u8, LogLine) = match failure {
+      Damage(damage) => (1, damage.message)
+      PrintsIntoInput(_) => (2, "it's also standard output")
+      ReplacesInput(_) => (2, "an excerpt can't replace its input")
+      OpenForWriting(_) => (2, "another program has it open for writing")
+      NothingToPlay(_) => (2, "the excerpt has nothing to play")
+      TooManyTicks(_) => (2, "the excerpt's times don't fit, so use a whole --from")
+      io.Error(error) => return report_failure(2, "{error}")  // It names its own file.
     }
+
+    return report_failure(exit_code, "{options.input}: {reason}")
   }
 
   0
