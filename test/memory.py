@@ -1,39 +1,17 @@
 #!/usr/bin/env python3
-"""Checks that the built program, $PROGRAM, never holds a recording's samples in memory.
+"""Checks that the built program never holds a recording's samples in memory.
 
 A child's peak resident memory starts from its parent's, so this is a small script of its own.
 """
 import os
-import struct
 import subprocess
 import sys
 
-PROGRAM = os.environ["PROGRAM"]
-SIGNATURE = b"REEL\0\0\0\1"
-MIB = 2**20
+from reel import MIB, PICTURE, PROGRAM, SIGNATURE, SOUND, box_header, write_uniform_upload
 
 # Each track is four times this limit, so the program can't be holding even one of them.
 MEMORY_LIMIT = 48 * MIB
 TRACK_SIZE = 4 * MEMORY_LIMIT
-
-
-def box_header(tag, size):
-    return tag + struct.pack(">Q", size)
-
-
-def write_upload(path, kinds, rate, count, sample_size):
-    """Writes a sparse recording, with one chunk for each track, and the index at the end."""
-    track_size = count * sample_size
-    index = bytes([len(kinds)])
-    for number, kind in enumerate(kinds):
-        index += struct.pack(">BII", kind, rate, 0)
-        for run in [(count, 1), (count, sample_size), (1, count)]:
-            index += struct.pack(">III", 1, *run)
-        index += struct.pack(">III", 1, 20 + number * track_size, 0)
-    with open(path, "wb") as file:
-        file.write(SIGNATURE + box_header(b"data", len(kinds) * track_size))
-        file.seek(len(kinds) * track_size, os.SEEK_CUR)
-        file.write(box_header(b"indx", len(index)) + index)
 
 
 def run(*arguments, report=None):
@@ -48,7 +26,7 @@ def run(*arguments, report=None):
 
 
 def copies(sample_size):
-    write_upload("in", [0, 1], 1, TRACK_SIZE // sample_size, sample_size)
+    write_uniform_upload("in", [SOUND, PICTURE], 1, TRACK_SIZE // sample_size, sample_size)
     exit_code, printed = run("in", "-")
     assert exit_code == 0 and printed > 2 * TRACK_SIZE
     assert run("in", "in") == (0, 0) and os.path.getsize("in") == printed
@@ -57,7 +35,7 @@ def copies(sample_size):
 
 
 def five_minutes_of_uncompressed_sound():
-    write_upload("sound", [0, 0], 48_000, 48_000 * 300, 2)
+    write_uniform_upload("sound", [SOUND, SOUND], 48_000, 48_000 * 300, 2)
     with open("report", "w+") as report:
         assert run("sound", "-", report=report) == (0, 57_604_939)
         report.seek(0)

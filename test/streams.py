@@ -7,11 +7,7 @@ import pty
 import socket
 import subprocess
 
-PROGRAM = os.environ["PROGRAM"]
-
-# A recording with no tracks, before and after.
-UPLOAD = b"REEL\0\0\0\1data\0\0\0\0\0\0\0\0indx\0\0\0\0\0\0\0\1\0"
-EXPECTED = b"REEL\0\0\0\1indx\0\0\0\0\0\0\0\1\0data\0\0\0\0\0\0\0\0"
+from reel import EMPTY_OUTPUT, EMPTY_UPLOAD, PROGRAM
 
 
 # Each of these makes a place to write to, and returns descriptors for reading and writing it.
@@ -40,15 +36,15 @@ def only_the_recording_arrives():
     for make_place in [file, os.pipe, sockets]:
         for output in ["- >&3", "/dev/stdout >&3", "/dev/fd/1 >&3"]:
             received, report = run(make_place, output)
-            assert received == EXPECTED and report.startswith(b"before: "), (make_place, output)
-            assert run(make_place, f"{output} 2>&3") == (EXPECTED, b""), (make_place, output)
+            assert received == EMPTY_OUTPUT and report.startswith(b"before: "), (make_place, output)
+            assert run(make_place, f"{output} 2>&3") == (EMPTY_OUTPUT, b""), (make_place, output)
 
     for make_place in [file, os.pipe]:
         for output in ["/dev/stderr", "/dev/fd/3", "link"]:
-            assert run(make_place, f"{output} 2>&3") == (EXPECTED, b""), (make_place, output)
+            assert run(make_place, f"{output} 2>&3") == (EMPTY_OUTPUT, b""), (make_place, output)
 
-    assert run(file, "- >&3 2>file") == (EXPECTED, b"")
-    assert run(os.pipe, "- >&3 2>&-") == (EXPECTED, b"")
+    assert run(file, "- >&3 2>file") == (EMPTY_OUTPUT, b"")
+    assert run(os.pipe, "- >&3 2>&-") == (EMPTY_OUTPUT, b"")
 
 
 def the_report_is_printed_elsewhere():
@@ -65,6 +61,6 @@ def the_report_is_printed_elsewhere():
 
 
 with open("in", "wb") as upload:
-    upload.write(UPLOAD)
+    upload.write(EMPTY_UPLOAD)
 only_the_recording_arrives()
 the_report_is_printed_elsewhere()
