@@ -1,6 +1,6 @@
 """What the scripts share: the built program, $PROGRAM, and a model of FORMAT.md to make its files.
 
-Each script runs in an empty folder. The large recordings are sparse, so they need little disk space.
+Each script runs in an empty folder. Large recordings are sparse, so they take little disk space.
 memory.py imports this, so keep it small and have it do no work when it's imported.
 """
 import itertools
@@ -9,6 +9,7 @@ import struct
 import subprocess
 import time
 from collections import namedtuple
+from pathlib import Path
 
 PROGRAM = os.environ["PROGRAM"]
 SIGNATURE = b"REEL\0\0\0\1"
@@ -104,3 +105,21 @@ def start_saving_huge(input_path, folder):
         assert process.poll() is None, process.stderr.read()
         time.sleep(0.001)
     return process
+
+
+def expect_exit(exit_code, arguments, message=""):
+    """Runs the command in a shell, checks its exit code and its message, and returns its output."""
+    result = subprocess.run(f'"$PROGRAM" {arguments}', shell=True, capture_output=True, timeout=60)
+    assert result.returncode == exit_code, (arguments, result.returncode, result.stderr)
+    assert message.encode() in result.stderr, (arguments, result.stderr)
+    return result.stdout
+
+
+def write_linked_input(contents):
+    """Writes the file named in, with a hard link and a symbolic one. Returns the three names."""
+    for name in ["in", "hard", "soft"]:
+        Path(name).unlink(missing_ok=True)
+    Path("in").write_bytes(contents)
+    os.link("in", "hard")
+    os.symlink("in", "soft")
+    return ["in", "hard", "soft"]
