@@ -27,7 +27,7 @@ pub data NothingToPlay {}
 // A shift before `from` has made a first time or a duration too large for the format.
 pub data TooManyTicks {}
 
-// The rules for an excerpt, as NOTES.md gives them. They count in a track's milliticks.
+// The rules for an excerpt, from README.md and NOTES.md. They count in a track's milliticks.
 
 pub spec fn time_in(track: Track, time: Seconds) -> Int { time.units * track.ticks_per_second }
 
